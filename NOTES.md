@@ -1,0 +1,25 @@
+# Notes
+
+## Open questions about the spec
+1. **Is a tick "free" if a lower-ranked command is tagged for it?** We say no. A command that has
+   lost its own tick only takes one that nobody is tagged for, so one clash never pushes an on-time
+   command aside. The price is that a critical command that loses to a more critical one can be
+   bumped while a routine command keeps a tick inside its slack.
+2. **What happens to the commands that hang off a deleted anchor?** They stay in the queue, and are
+   reported as bumped until an operator moves or deletes them.
+3. **Can the upload horizon move?** The spec doesn't say, so it's fixed when the queue is made.
+
+## Rules that must always hold
+1. No two commands in a timeline share a tick, and the timeline is in tick order.
+2. A command runs at its tag, or at most its slack later. A relative command's tag is its anchor's
+   resolved tick plus its offset, so it never runs without its anchor.
+3. Nothing runs before the upload horizon. A command tagged earlier is rejected, not moved.
+4. No command goes missing or runs twice. Each is either in the timeline or reported as bumped, with
+   the true reason.
+5. A command is only shifted or bumped past ticks that are taken, and the caller's priority lookup
+   decides each clash.
+6. An anchor chain never loops back on itself.
+7. The same queue and the same priority answers give the same timeline.
+
+## Other rules that a user would notice
+- A refused edit changes nothing.
