@@ -2,3 +2,95 @@
 // resolved into a timeline in which each has a tick of its own.
 
 pub module
+
+import idmap { IdMap }
+
+// A reading of the onboard clock.
+pub type Tick = Int
+
+// A length of time, such as an offset or a slack.
+pub type Ticks = Int where it >= 0
+
+// Names a command for as long as it's queued, and never names another. Use an id only with the
+// queue that gave it out, or with a later copy of that queue.
+pub type Id<T: Owned> = idmap.Id<Command<T>>
+
+// When a command wants to run.
+pub type Tag<T: Owned> = at(Tick)
+
+// The payload is the caller's own type. The queue only hands it back.
+pub type Command<T: Owned> {
+  pub readonly payload: T,
+  pub readonly tag: Tag<T>,
+  // How much later than its tag the command may run, if it loses that tick.
+  pub readonly slack: Ticks,
+  // How many commands were inserted before this one. It settles ties, since the order of an IdMap
+  // changes with each removal.
+  sequence: Int,
+}
+
+// Why an edit was refused. A refused edit changes nothing.
+pub type Refusal = before_horizon(Tick, Tick) | unknown_command
+
+Refusal is Shown {
+  fn text(self) -> Text {
+    match self {
+      :before_horizon(tick, horizon) => "tick {tick} is before the upload horizon, tick {horizon}"
+      :unknown_command => "the command isn't in the queue"
+    }
+  }
+}
+
+pub type Queue<T: Owned> {
+  // The first tick at which a command may run.
+  pub readonly horizon: Tick,
+  commands: IdMap<Command<T>>,
+  inserted: Int,
+}
+
+pub fn Queue.new(horizon: Tick) -> Queue<T> {
+  Queue { horizon, commands: IdMap.new(), inserted: 0 }
+}
+
+// Returns the command, or none if it has been deleted.
+pub fn Queue.get(self, id: Id<T>) -> read Command<T>? { @commands.get(id) }
+
+// Returns the id of each command, in the order in which they were inserted.
+pub fn Queue.ids(self) -> List<Id<T>> {
+  var ids = @commands.ids()
+  ids.sort_by_int(id => @commands.at(id).sequence)
+  ids
+}
+
+// Adds a command. Its tick may already be wanted by another, which `resolve` sorts out.
+pub fn Queue.insert(edit self, take payload: T, tag: Tag<T>, slack: Ticks = 0) -> Id<T>
+    fails Refusal {
+  @check_tag(tag)
+  sequence = @inserted
+  @inserted += 1
+  @commands.add(Command { payload, tag, slack, sequence })
+}
+
+// Gives a command a new tag.
+pub fn Queue.move(edit self, id: Id<T>, tag: Tag<T>) fails Refusal {
+  if not @commands.has(id) { fail :unknown_command }
+  @check_tag(tag)
+  @commands.at(id).tag = tag
+}
+
+pub fn Queue.set_slack(edit self, id: Id<T>, slack: Ticks) fails Refusal {
+  edit command = @commands.get(id) else fail :unknown_command
+  command.slack = slack
+}
+
+// Removes a command, and returns its payload.
+pub fn Queue.delete(edit self, id: Id<T>) -> T fails Refusal {
+  command = @commands.remove(id) else fail :unknown_command
+  command.payload
+}
+
+fn Queue.check_tag(self, tag: Tag<T>) fails Refusal {
+  match tag {
+    :at(tick) => if tick < @horizon { fail :before_horizon(tick, @horizon) }
+  }
+}

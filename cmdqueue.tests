@@ -1,0 +1,46 @@
+test "a command can be inserted, moved, given slack and deleted" {
+  var queue = Queue<Text>.new(100)
+  id = queue.insert("heater on", :at(120))
+  expect queue.get(id)?.tag == :at(120) and queue.get(id)?.slack == 0
+
+  queue.move(id, :at(150))
+  queue.set_slack(id, 5)
+  expect queue.get(id)?.tag == :at(150) and queue.get(id)?.slack == 5
+
+  expect queue.delete(id) == "heater on"
+  expect queue.get(id) is none and queue.ids().is_empty()
+}
+
+test "a tag before the horizon is rejected, even if its slack reaches the horizon" {
+  var queue = Queue<Text>.new(100)
+  expect queue.insert("late", :at(99), slack: 50) fails :before_horizon(99, 100)
+  expect queue.ids().is_empty()
+
+  id = queue.insert("just in time", :at(100))
+  expect queue.move(id, :at(-1)) fails :before_horizon(-1, 100)
+  expect queue.get(id)?.tag == :at(100)
+}
+
+test "a deleted command's id never names another" {
+  var queue = Queue<Text>.new(0)
+  deleted = queue.insert("first", :at(1))
+  _ = queue.delete(deleted)
+  kept = queue.insert("second", :at(2))
+
+  expect queue.move(deleted, :at(3)) fails :unknown_command
+  expect queue.set_slack(deleted, 3) fails :unknown_command
+  expect queue.delete(deleted) fails :unknown_command
+  expect queue.get(kept)?.tag == :at(2) and queue.get(kept)?.slack == 0
+}
+
+test "ids stay in the order of insertion when one is deleted" {
+  var queue = Queue<Text>.new(0)
+  a = queue.insert("a", :at(3))
+  b = queue.insert("b", :at(2))
+  c = queue.insert("c", :at(1))
+  _ = queue.delete(a)
+  d = queue.insert("d", :at(0))
+  expect queue.ids() == [b, c, d]
+}
+
+expect "{Refusal.before_horizon(99, 100)}" == "tick 99 is before the upload horizon, tick 100"
