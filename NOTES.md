@@ -23,3 +23,6 @@
 
 ## Other rules that a user would notice
 - A refused edit changes nothing.
+- The lookup is only asked about commands that could both take the tick in question. Each in turn
+  challenges the best so far, so ranks that go round in a circle still give a timeline.
+- Slack ends at the clock's last tick, which is the largest Int.

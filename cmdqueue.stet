@@ -3,6 +3,8 @@
 
 pub module
 
+part resolve, sweep
+
 import idmap { IdMap }
 
 // A reading of the onboard clock.

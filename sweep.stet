@@ -1,0 +1,77 @@
+// Gives out ticks from the earliest to the latest, skipping those that nobody can use. A tick is
+// never taken back, so the sweep ends however inconsistent the priority answers are.
+
+part of cmdqueue
+
+// A command that has no tick yet, and could take any from `wanted` to `last`.
+type Contender<T: Owned> { id: Id<T>, sequence: Int, wanted: Tick, last: Tick }
+
+fn Contender.new(id: Id<T>, command: Command<T>, wanted: Tick) -> Contender<T> {
+  // Slack that reaches past the clock's last tick is as good as slack that ends there.
+  Contender { id, sequence: command.sequence, wanted, last: wanted.saturating_add(command.slack) }
+}
+
+// The order that settles a tie in rank.
+fn is_ahead<T: Owned>(a: Contender<T>, b: Contender<T>) -> Bool {
+  a.wanted < b.wanted or (a.wanted == b.wanted and a.sequence < b.sequence)
+}
+
+type Sweep<T: Owned> {
+  // Each earlier tick has been given out, or left empty for good.
+  tick: Tick,
+  // Those that the sweep hasn't reached.
+  upcoming: Heap<Contender<T>> = Heap(),
+  // Those that it has reached, in the order of `is_ahead`.
+  waiting: List<Contender<T>> = [],
+  // Who has each tick, in tick order, and the same the other way round.
+  holders: Map<Tick, Id<T>> = Map(),
+  ticks: Map<Id<T>, Tick> = Map(),
+}
+
+fn Sweep.start(queue: Queue<T>) -> Sweep<T> {
+  var sweep = Sweep<T> { tick: queue.horizon }
+  for id in queue.commands.ids() {
+    command = queue.commands.at(id)
+    :at(wanted) = command.tag
+    sweep.upcoming.push(Contender(id, command, wanted), is_ahead)
+  }
+
+  sweep
+}
+
+// Moves on to the first empty tick that some command can take, and leaves just those commands
+// waiting. Returns false if there's no such tick.
+fn Sweep.find_next_contest(edit self) -> Bool {
+  if @holders.has(@tick) { @tick = @tick.checked_add(1) else return false }
+  loop {
+    while @upcoming.peek() is some(next) and next.wanted <= @tick {
+      @waiting.push(next)
+      @upcoming.pop(is_ahead)
+    }
+
+    @waiting.retain(contender => contender.last >= @tick)
+    if not @waiting.is_empty() { return true }
+    @tick = @upcoming.peek()?.wanted else return false
+  }
+}
+
+// Returns the position in `waiting` of the command that gets this tick.
+fn Sweep.winner<T: Owned, E>(self, outranks: readonly fn(Id<T>, Id<T>) -> Bool fails E) -> Size
+    fails E {
+  // Those that are tagged for this tick are at the end. If there are any, the tick isn't free for
+  // those that lost an earlier one.
+  first = @waiting.find_where(contender => contender.wanted == @tick) else 0
+  var holder = first
+  for challenger in first + 1..@waiting.size {
+    if outranks(@waiting[challenger].id, @waiting[holder].id) { holder = challenger }
+  }
+
+  holder
+}
+
+// Gives this tick to the command at `position` in `waiting`.
+fn Sweep.award(edit self, position: Size) {
+  id = @waiting.remove(position).id
+  @holders[@tick] = id
+  @ticks[id] = @tick
+}
