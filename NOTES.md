@@ -25,4 +25,7 @@
 - A refused edit changes nothing.
 - The lookup is only asked about commands that could both take the tick in question. Each in turn
   challenges the best so far, so ranks that go round in a circle still give a timeline.
-- Slack ends at the clock's last tick, which is the largest Int.
+- An offset can't be negative. It can be 0, but the anchor keeps its tick whatever their ranks, so
+  the follower needs slack.
+- The clock's last tick is the largest Int. Slack ends there, and a command whose offset goes past
+  it is bumped.

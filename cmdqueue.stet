@@ -17,8 +17,9 @@ pub type Ticks = Int where it >= 0
 // queue that gave it out, or with a later copy of that queue.
 pub type Id<T: Owned> = idmap.Id<Command<T>>
 
-// When a command wants to run.
-pub type Tag<T: Owned> = at(Tick)
+// When a command wants to run: at an absolute tick, or at an offset after the tick that another
+// command, its anchor, ends up with.
+pub type Tag<T: Owned> = at(Tick) | after(Id<T>, Ticks)
 
 // The payload is the caller's own type. The queue only hands it back.
 pub type Command<T: Owned> {
@@ -32,13 +33,15 @@ pub type Command<T: Owned> {
 }
 
 // Why an edit was refused. A refused edit changes nothing.
-pub type Refusal = before_horizon(Tick, Tick) | unknown_command
+pub type Refusal = before_horizon(Tick, Tick) | unknown_command | unknown_anchor | anchor_loop
 
 Refusal is Shown {
   fn text(self) -> Text {
     match self {
       :before_horizon(tick, horizon) => "tick {tick} is before the upload horizon, tick {horizon}"
       :unknown_command => "the command isn't in the queue"
+      :unknown_anchor => "the anchor isn't in the queue"
+      :anchor_loop => "the command would hang off itself"
     }
   }
 }
@@ -73,10 +76,11 @@ pub fn Queue.insert(edit self, take payload: T, tag: Tag<T>, slack: Ticks = 0) -
   @commands.add(Command { payload, tag, slack, sequence })
 }
 
-// Gives a command a new tag.
+// Gives a command a new tag. Everything that hangs off it follows.
 pub fn Queue.move(edit self, id: Id<T>, tag: Tag<T>) fails Refusal {
   if not @commands.has(id) { fail :unknown_command }
   @check_tag(tag)
+  if tag is :after(anchor, _) and @chain_has(anchor, id) { fail :anchor_loop }
   @commands.at(id).tag = tag
 }
 
@@ -85,7 +89,8 @@ pub fn Queue.set_slack(edit self, id: Id<T>, slack: Ticks) fails Refusal {
   command.slack = slack
 }
 
-// Removes a command, and returns its payload.
+// Removes a command, and returns its payload. Those that hang off it stay in the queue, and are
+// reported as bumped until they're moved or deleted too.
 pub fn Queue.delete(edit self, id: Id<T>) -> T fails Refusal {
   command = @commands.remove(id) else fail :unknown_command
   command.payload
@@ -94,5 +99,18 @@ pub fn Queue.delete(edit self, id: Id<T>) -> T fails Refusal {
 fn Queue.check_tag(self, tag: Tag<T>) fails Refusal {
   match tag {
     :at(tick) => if tick < @horizon { fail :before_horizon(tick, @horizon) }
+    :after(anchor, _) => if not @commands.has(anchor) { fail :unknown_anchor }
   }
+}
+
+// Returns true if `sought` is `start`, or its anchor, or that one's anchor, and so on.
+fn Queue.chain_has(self, start: Id<T>, sought: Id<T>) -> Bool {
+  var link = start
+  while link != sought { link = @anchor_of(link) else return false }
+
+  true
+}
+
+fn Queue.anchor_of(self, id: Id<T>) -> Id<T>? {
+  if @commands.get(id)?.tag is some(:after(anchor, _)) { anchor } else { none }
 }

@@ -17,6 +17,11 @@ pub data Bumped<T: Owned> { id: Id<T>, payload: T, reason: Reason<T> }
 pub type Reason<T: Owned> =
   // It wanted this tick, which went to this command, and the rest of its slack was taken too.
   | no_free_tick(Tick, Id<T>)
+  // Its anchor, which is this command, was bumped.
+  | anchor_bumped(Id<T>)
+  | anchor_deleted
+  // Its anchor's tick plus its offset is more than a Tick can hold.
+  | past_end_of_clock
 
 // Gives each command a tick of its own, or else bumps it. The queue is left as it was.
 //
@@ -35,7 +40,7 @@ pub fn Queue.resolve<T: Owned + Copy, E>(
         sweep.tick,
       )
     )
-    sweep.award(winner)
+    sweep.award(self, winner)
   }
 
   Timeline { placed: @placed_by(sweep), bumped: @bumped_by(sweep) }
@@ -50,14 +55,25 @@ fn Queue.bumped_by<T: Owned + Copy>(self, sweep: Sweep<T>) -> List<Bumped<T>> {
   for id in @ids() {
     if sweep.ticks.has(id) { continue }
     command = @commands.at(id)
-    bumped.push(Bumped { id, payload: command.payload, reason: sweep.reason_for(command.tag) })
+    bumped.push(Bumped { id, payload: command.payload, reason: @reason_for(command.tag, sweep) })
   }
 
   bumped
 }
 
 // Explains why the finished sweep didn't place a command that has this tag.
-fn Sweep.reason_for(self, tag: Tag<T>) -> Reason<T> {
-  :at(wanted) = tag
-  :no_free_tick(wanted, @holders.get(wanted) else panic("a tick that's wanted is always given out"))
+fn Queue.reason_for(self, tag: Tag<T>, sweep: Sweep<T>) -> Reason<T> {
+  wanted = match tag {
+    :at(tick) => tick
+    :after(anchor, offset) => {
+      if not @commands.has(anchor) { return :anchor_deleted }
+      anchor_tick = sweep.ticks.get(anchor) else return :anchor_bumped(anchor)
+      anchor_tick.checked_add(offset) else return :past_end_of_clock
+    }
+  }
+
+  :no_free_tick(
+    wanted,
+    sweep.holders.get(wanted) else panic("a tick that's wanted is always given out"),
+  )
 }

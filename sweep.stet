@@ -1,5 +1,8 @@
 // Gives out ticks from the earliest to the latest, skipping those that nobody can use. A tick is
 // never taken back, so the sweep ends however inconsistent the priority answers are.
+//
+// An offset is never negative. So a relative command can stay out of the sweep until its anchor has
+// its final tick, and nothing that's been placed ever has to follow an anchor that shifts.
 
 part of cmdqueue
 
@@ -23,6 +26,8 @@ type Sweep<T: Owned> {
   upcoming: Heap<Contender<T>> = Heap(),
   // Those that it has reached, in the order of `is_ahead`.
   waiting: List<Contender<T>> = [],
+  // The relative commands that hang directly off each anchor, with their offsets.
+  followers: Map<Id<T>, List<(Id<T>, Ticks)>> = Map(),
   // Who has each tick, in tick order, and the same the other way round.
   holders: Map<Tick, Id<T>> = Map(),
   ticks: Map<Id<T>, Tick> = Map(),
@@ -32,8 +37,10 @@ fn Sweep.start(queue: Queue<T>) -> Sweep<T> {
   var sweep = Sweep<T> { tick: queue.horizon }
   for id in queue.commands.ids() {
     command = queue.commands.at(id)
-    :at(wanted) = command.tag
-    sweep.upcoming.push(Contender(id, command, wanted), is_ahead)
+    match command.tag {
+      :at(wanted) => sweep.upcoming.push(Contender(id, command, wanted), is_ahead)
+      :after(anchor, offset) => sweep.followers.get_or_insert(anchor, []).push((id, offset))
+    }
   }
 
   sweep
@@ -45,7 +52,8 @@ fn Sweep.find_next_contest(edit self) -> Bool {
   if @holders.has(@tick) { @tick = @tick.checked_add(1) else return false }
   loop {
     while @upcoming.peek() is some(next) and next.wanted <= @tick {
-      @waiting.push(next)
+      // This is the end of the list, unless an offset of 0 has made it late to arrive.
+      @waiting.insert(@waiting.partition_point(other => is_ahead(other, next)), next)
       @upcoming.pop(is_ahead)
     }
 
@@ -69,9 +77,13 @@ fn Sweep.winner<T: Owned, E>(self, outranks: readonly fn(Id<T>, Id<T>) -> Bool f
   holder
 }
 
-// Gives this tick to the command at `position` in `waiting`.
-fn Sweep.award(edit self, position: Size) {
+// Gives this tick to the command at `position` in `waiting`, and brings in its followers.
+fn Sweep.award(edit self, queue: Queue<T>, position: Size) {
   id = @waiting.remove(position).id
   @holders[@tick] = id
   @ticks[id] = @tick
+  for (follower, offset) in @followers.get(id) else return {
+    wanted = @tick.checked_add(offset) else continue
+    @upcoming.push(Contender(follower, queue.commands.at(follower), wanted), is_ahead)
+  }
 }
