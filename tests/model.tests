@@ -1,0 +1,191 @@
+// Compares the package with a slow model that's written from the spec and NOTES.md. The model names
+// a command by the order of its insert, and looks at every command at every tick.
+
+import cmdqueue { Bumped, Id, Placed, Queue, Reason, Refusal, Tag, Timeline }
+import random
+
+const horizon = 2
+
+// These are small, so that most commands clash with some other.
+type Small = Int where 0 <= it <= 3
+type SmallTick = Int where 0 <= it <= 7
+
+// A u8 picks one of the commands that have been inserted, which may since have been deleted.
+type When = at(SmallTick) | after(u8, Small)
+type Step = insert(When, Small) | move(u8, When) | set_slack(u8, Small) | delete(u8)
+
+type Row { is_deleted: Bool = false, anchor: Int?, time: Int, slack: Int }
+
+// The payload of each command is its position in `rows` and in `ids`.
+type Both { queue: Queue<Int> = Queue.new(horizon), ids: List<Id<Int>> = [], rows: List<Row> = [] }
+
+fn Both.pick(self, choice: u8) -> Int { Int(choice) % @rows.size }
+
+fn Both.row_for(self, when: When, slack: Int) -> Row {
+  match when {
+    :at(tick) => Row { anchor: none, time: tick, slack }
+    :after(choice, offset) => Row { anchor: @pick(choice), time: offset, slack }
+  }
+}
+
+fn Both.tag_for(self, when: When) -> Tag<Int> {
+  match when {
+    :at(tick) => :at(tick)
+    :after(choice, offset) => :after(@ids[@pick(choice)], offset)
+  }
+}
+
+// Returns why the model won't make `row` the command with this number.
+fn Both.refusal(self, number: Int, row: Row) -> Refusal? {
+  anchor = row.anchor
+    else return if row.time < horizon { :before_horizon(row.time, horizon) } else { none }
+  if @rows[anchor].is_deleted { return :unknown_anchor }
+  if @hangs_off(anchor, number) { :anchor_loop } else { none }
+}
+
+fn Both.hangs_off(self, number: Int, ancestor: Int) -> Bool {
+  if @rows[number].is_deleted { return false }
+  number == ancestor or (@rows[number].anchor is some(anchor) and @hangs_off(anchor, ancestor))
+}
+
+fn refusal_of(change: fn() fails Refusal) -> Refusal? {
+  change() catch refusal { return refusal }
+  none
+}
+
+fn Both.apply(edit self, step: Step) {
+  if @rows.is_empty() and step is not :insert(:at(_), _) { return }
+  match step {
+    :insert(when, slack) => {
+      row = @row_for(when, slack)
+      tag = @tag_for(when)
+      refusal = @refusal(@rows.size, row)
+      expect refusal_of(() => @ids.push(@queue.insert(@rows.size, tag, slack))) == refusal
+      if refusal is none { @rows.push(row) }
+    }
+    :move(choice, when) => {
+      number = @pick(choice)
+      row = @row_for(when, @rows[number].slack)
+      tag = @tag_for(when)
+      refusal: Refusal? = if @rows[number].is_deleted {
+        :unknown_command
+      } else {
+        @refusal(number, row)
+      }
+
+      expect refusal_of(() => @queue.move(@ids[number], tag)) == refusal
+      if refusal is none { @rows[number] = row }
+    }
+    :set_slack(choice, slack) => {
+      number = @pick(choice)
+      refusal: Refusal? = if @rows[number].is_deleted { :unknown_command } else { none }
+      expect refusal_of(() => @queue.set_slack(@ids[number], slack)) == refusal
+      @rows[number].slack = slack
+    }
+    :delete(choice) => {
+      number = @pick(choice)
+      refusal: Refusal? = if @rows[number].is_deleted { :unknown_command } else { none }
+      var payload: Int? = none
+      expect refusal_of(() => payload = @queue.delete(@ids[number])) == refusal
+      expect refusal is not none or payload == number
+      @rows[number].is_deleted = true
+    }
+  }
+}
+
+fn wanted_tick(row: Row, ticks: [Int?]) -> Int? {
+  if row.is_deleted { return none }
+  anchor = row.anchor else return row.time
+  (try ticks[anchor]) + row.time
+}
+
+// Returns each row's tick, if it gets one.
+fn model_ticks(rows: [Row], outranks: fn(Int, Int, Int) -> Bool) -> List<Int?> {
+  var ticks = List<Int?>.filled(rows.size, none)
+  for tick in 0..=rows.sum(row => row.time + row.slack) {
+    var able = List<(Int, Int)>()
+    for number, row in rows {
+      wanted = wanted_tick(row, ticks) else continue
+      if ticks[number] is none and wanted <= tick <= wanted + row.slack {
+        able.push((wanted, number))
+      }
+    }
+
+    if able.any(((wanted, _)) => wanted == tick) { able.retain(((wanted, _)) => wanted == tick) }
+    able.sort()
+    var best = able.first()?.1 else continue
+    for (_, number) in able[1..] {
+      if outranks(number, best, tick) { best = number }
+    }
+
+    ticks[best] = tick
+  }
+
+  ticks
+}
+
+fn Both.model_reason(self, row: Row, ticks: [Int?]) -> Reason<Int> {
+  if wanted_tick(row, ticks) is some(wanted) {
+    return :no_free_tick(wanted, @ids[ticks.find(wanted) else panic("bumped from an empty tick")])
+  }
+
+  anchor = row.anchor else panic("an absolute command always wants a tick")
+  if @rows[anchor].is_deleted { :anchor_deleted } else { :anchor_bumped(@ids[anchor]) }
+}
+
+fn Both.model_timeline(self, outranks: fn(Int, Int, Int) -> Bool) -> Timeline<Int> {
+  ticks = model_ticks(@rows, outranks)
+  var timeline = Timeline<Int> { placed: [], bumped: [] }
+  for number, row in @rows {
+    id = @ids[number]
+    if ticks[number] is some(tick) {
+      timeline.placed.push(Placed { id, payload: number, tick })
+    } else if not row.is_deleted {
+      timeline.bumped.push(Bumped { id, payload: number, reason: @model_reason(row, ticks) })
+    }
+  }
+
+  timeline.placed.sort_by(placed => placed.tick)
+  timeline
+}
+
+// Answers that can be repeated, but follow no order at all.
+fn erratic(seed: u64, challenger: Int, holder: Int, tick: Int) -> Bool {
+  ((seed >> ((challenger * 31 + holder * 7 + tick) % 64)) & 1) == 1
+}
+
+fn Both.expect_same_timelines(self, seed: u64) {
+  expect @queue.resolve((a, b, _) => a % 3 > b % 3) == @model_timeline((a, b, _) => a % 3 > b % 3)
+
+  timeline = @queue.resolve((a, b, tick) => erratic(seed, a, b, tick))
+  expect timeline == @model_timeline((a, b, tick) => erratic(seed, a, b, tick))
+  expect timeline == @queue.resolve((a, b, tick) => erratic(seed, a, b, tick))
+}
+
+test "after each edit, the queue resolves as the model does" (steps: List<Step>, seed: u64) {
+  var both = Both {}
+  for step in steps {
+    both.apply(step)
+    both.expect_same_timelines(seed)
+  }
+}
+
+// Generated lists of steps delete as often as they insert, so they seldom make a crowd.
+test "a crowded queue resolves as the model does" {
+  var rng = random.new(each(0..200)), both = Both {}
+  for _ in 0..60 {
+    when: When = if rng.below(2) == 0 {
+      :at(rng.below(8))
+    } else {
+      :after(u8(rng.below(256)), rng.below(4))
+    }
+
+    both.apply(match rng.below(10) {
+      0 => :delete(u8(rng.below(256)))
+      1..=3 => :move(u8(rng.below(256)), when)
+      else => :insert(when, rng.below(4))
+    })
+  }
+
+  both.expect_same_timelines(u64(rng.below(Int.max_value())))
+}
