@@ -5,6 +5,8 @@ pub module
 
 part resolve, sweep
 
+must be proved
+
 import idmap { IdMap }
 
 // A reading of the onboard clock.
@@ -52,8 +54,14 @@ pub type Queue<T: Owned> {
   commands: IdMap<Command<T>>,
   inserted: Int,
 }
+  // No command is tagged earlier than the horizon.
+  claim every id: Id<T> {
+    if @commands.get(id)?.tag is some(:at(tick)) { tick >= @horizon }
+  }
 
 pub fn Queue.new(horizon: Tick) -> Queue<T> {
+  claim result.horizon == horizon and every id: Id<T> { result.get(id) is none }
+
   Queue { horizon, commands: IdMap.new(), inserted: 0 }
 }
 
@@ -70,6 +78,15 @@ pub fn Queue.ids(self) -> List<Id<T>> {
 // Adds a command. Its tick may already be wanted by another, which `resolve` sorts out.
 pub fn Queue.insert(edit self, take payload: T, tag: Tag<T>, slack: Ticks = 0) -> Id<T>
     fails Refusal {
+  claim succeeds == (old self).accepts(tag)
+  claim if succeeds {
+    (old self).get(result) is none
+      and @holds(result, old payload, tag, slack)
+      and @differs_only_in(result, old self)
+  } else {
+    identical(self, old self)
+  }
+
   @check_tag(tag)
   sequence = @inserted
   @inserted += 1
@@ -78,6 +95,19 @@ pub fn Queue.insert(edit self, take payload: T, tag: Tag<T>, slack: Ticks = 0) -
 
 // Gives a command a new tag. Everything that hangs off it follows.
 pub fn Queue.move(edit self, id: Id<T>, tag: Tag<T>) fails Refusal {
+  claim if succeeds {
+    (old self).accepts(tag)
+      and (old self).get(id) is some(was)
+      and @holds(id, was.payload, tag, was.slack)
+      and @differs_only_in(id, old self)
+  } else {
+    identical(self, old self)
+  }
+
+  claim if (old self).get(id) is not none and (old self).accepts(tag) {
+    succeeds or (tag is :after(_, _) and fails :anchor_loop)
+  }
+
   if not @commands.has(id) { fail :unknown_command }
   @check_tag(tag)
   if tag is :after(anchor, _) and @chain_has(anchor, id) { fail :anchor_loop }
@@ -85,6 +115,12 @@ pub fn Queue.move(edit self, id: Id<T>, tag: Tag<T>) fails Refusal {
 }
 
 pub fn Queue.set_slack(edit self, id: Id<T>, slack: Ticks) fails Refusal {
+  claim if (old self).get(id) is some(was) {
+    succeeds and @holds(id, was.payload, was.tag, slack) and @differs_only_in(id, old self)
+  } else {
+    fails and identical(self, old self)
+  }
+
   edit command = @commands.get(id) else fail :unknown_command
   command.slack = slack
 }
@@ -92,6 +128,15 @@ pub fn Queue.set_slack(edit self, id: Id<T>, slack: Ticks) fails Refusal {
 // Removes a command, and returns its payload. Those that hang off it stay in the queue, and are
 // reported as bumped until they're moved or deleted too.
 pub fn Queue.delete(edit self, id: Id<T>) -> T fails Refusal {
+  claim if (old self).get(id) is some(was) {
+    succeeds
+      and identical(result, was.payload)
+      and @get(id) is none
+      and @differs_only_in(id, old self)
+  } else {
+    fails and identical(self, old self)
+  }
+
   command = @commands.remove(id) else fail :unknown_command
   command.payload
 }
@@ -113,4 +158,25 @@ fn Queue.chain_has(self, start: Id<T>, sought: Id<T>) -> Bool {
 
 fn Queue.anchor_of(self, id: Id<T>) -> Id<T>? {
   if @commands.get(id)?.tag is some(:after(anchor, _)) { anchor } else { none }
+}
+
+// The claims above are written in these terms.
+
+pub spec fn Queue.accepts(self, tag: Tag<T>) -> Bool {
+  match tag {
+    :at(tick) => tick >= @horizon
+    :after(anchor, _) => @get(anchor) is not none
+  }
+}
+
+pub spec fn Queue.holds(self, id: Id<T>, payload: T, tag: Tag<T>, slack: Int) -> Bool {
+  @get(id) is some(command)
+    and identical(command.payload, payload)
+    and command.tag == tag
+    and command.slack == slack
+}
+
+pub spec fn Queue.differs_only_in(self, id: Id<T>, before: Queue<T>) -> Bool {
+  @horizon == before.horizon
+    and every other: Id<T> { other == id or identical(@get(other), before.get(other)) }
 }
