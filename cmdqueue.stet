@@ -3,7 +3,7 @@
 
 pub module
 
-part resolve, sweep
+part resolve, sweep, proofs/sweep_invariants
 
 must be proved
 

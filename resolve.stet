@@ -31,49 +31,87 @@ pub fn Queue.resolve<T: Owned + Copy, E>(
   self,
   outranks: readonly fn(T, T, Tick) -> Bool fails E,
 ) -> Timeline<T> fails E {
-  var sweep = Sweep.start(self)
-  while sweep.find_next_contest() {
-    winner = sweep.winner(
-      (challenger, holder) => outranks(
-        @commands.at(challenger).payload,
-        @commands.at(holder).payload,
-        sweep.tick,
-      )
-    )
-    sweep.award(self, winner)
+  // The timeline is in tick order, and no two commands share a tick.
+  claim if succeeds {
+    every j in 0..result.placed.size {
+      every i in 0..j { result.placed[i].tick < result.placed[j].tick }
+    }
   }
 
-  Timeline { placed: @placed_by(sweep), bumped: @bumped_by(sweep) }
+  claim if succeeds {
+    every placed in result.placed { placed.tick >= @horizon }
+  }
+
+  claim if succeeds {
+    every placed in result.placed {
+      @get(placed.id) is some(command)
+        and identical(placed.payload, command.payload)
+        and result.obeys_tag(command, placed.tick)
+    }
+  }
+
+  var sweep = Sweep.start(self)
+  while sweep.find_next_contest() {
+    invariant sweep.is_sound()
+
+    sweep.award(sweep.winner(outranks))
+  }
+
+  Timeline { placed: sweep.placed(), bumped: sweep.bumped() }
 }
 
-fn Queue.placed_by<T: Owned + Copy>(self, sweep: Sweep<T>) -> List<Placed<T>> {
-  sweep.holders.map((tick, id) => Placed { id, payload: @commands.at(id).payload, tick })
+fn Sweep.placed<T: Owned + Copy>(self) -> List<Placed<T>> {
+  proved require @is_sound()
+  claim every j in 0..result.size {
+    every i in 0..j { result[i].tick < result[j].tick }
+  }
+
+  claim every placed in result {
+    @ticks.get(placed.id) == placed.tick
+      and @queue.get(placed.id) is some(command)
+      and identical(placed.payload, command.payload)
+  }
+
+  claim every id, tick in @ticks {
+    any placed in result { placed.id == id and placed.tick == tick }
+  }
+
+  @holders.map((tick, id) => Placed { id, payload: @queue.commands.at(id).payload, tick })
 }
 
-fn Queue.bumped_by<T: Owned + Copy>(self, sweep: Sweep<T>) -> List<Bumped<T>> {
+fn Sweep.bumped<T: Owned + Copy>(self) -> List<Bumped<T>> {
   var bumped = List<Bumped<T>>()
-  for id in @ids() {
-    if sweep.ticks.has(id) { continue }
-    command = @commands.at(id)
-    bumped.push(Bumped { id, payload: command.payload, reason: @reason_for(command.tag, sweep) })
+  for id in @queue.ids() {
+    if @ticks.has(id) { continue }
+    command = @queue.commands.at(id)
+    bumped.push(Bumped { id, payload: command.payload, reason: @reason_for(command.tag) })
   }
 
   bumped
 }
 
 // Explains why the finished sweep didn't place a command that has this tag.
-fn Queue.reason_for(self, tag: Tag<T>, sweep: Sweep<T>) -> Reason<T> {
+fn Sweep.reason_for(self, tag: Tag<T>) -> Reason<T> {
   wanted = match tag {
     :at(tick) => tick
     :after(anchor, offset) => {
-      if not @commands.has(anchor) { return :anchor_deleted }
-      anchor_tick = sweep.ticks.get(anchor) else return :anchor_bumped(anchor)
+      if not @queue.commands.has(anchor) { return :anchor_deleted }
+      anchor_tick = @ticks.get(anchor) else return :anchor_bumped(anchor)
       anchor_tick.checked_add(offset) else return :past_end_of_clock
     }
   }
 
-  :no_free_tick(
-    wanted,
-    sweep.holders.get(wanted) else panic("a tick that's wanted is always given out"),
-  )
+  :no_free_tick(wanted, @holders.get(wanted) else panic("a tick that's wanted is always given out"))
+}
+
+// The claims of `resolve` are written in these terms.
+
+// True if `tick` is the one that the command is tagged for, or at most its slack later.
+pub spec fn Timeline.obeys_tag(self, command: Command<T>, tick: Int) -> Bool {
+  match command.tag {
+    :at(wanted) => wanted <= tick <= wanted + command.slack
+    :after(id, offset) => any anchor in @placed {
+      anchor.id == id and anchor.tick + offset <= tick <= anchor.tick + offset + command.slack
+    }
+  }
 }

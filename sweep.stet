@@ -20,6 +20,7 @@ fn is_ahead<T: Owned>(a: Contender<T>, b: Contender<T>) -> Bool {
 }
 
 type Sweep<T: Owned> {
+  queue: read Queue<T>,
   // Each earlier tick has been given out, or left empty for good.
   tick: Tick,
   // Those that the sweep hasn't reached.
@@ -34,8 +35,20 @@ type Sweep<T: Owned> {
 }
 
 fn Sweep.start(queue: Queue<T>) -> Sweep<T> {
-  var sweep = Sweep<T> { tick: queue.horizon }
-  for id in queue.commands.ids() {
+  claim identical(result.queue, queue) and result.is_sound()
+
+  var sweep = Sweep<T> { queue, tick: queue.horizon }
+  ids = queue.commands.ids()
+  for done, id in ids {
+    invariant sweep.contenders_are_sound() and sweep.lists_only_followers()
+    invariant every other: Id<T> {
+      if not ids[..done].has(other) { sweep.entries(other) == 0 }
+    }
+
+    invariant every _, followers in sweep.followers {
+      every follower in followers { ids[..done].has(follower.0) }
+    }
+
     command = queue.commands.at(id)
     match command.tag {
       :at(wanted) => sweep.upcoming.push(Contender(id, command, wanted), is_ahead)
@@ -49,9 +62,17 @@ fn Sweep.start(queue: Queue<T>) -> Sweep<T> {
 // Moves on to the first empty tick that some command can take, and leaves just those commands
 // waiting. Returns false if there's no such tick.
 fn Sweep.find_next_contest(edit self) -> Bool {
+  proved require @is_sound()
+  claim @is_sound()
+  claim if result { @is_at_contest() }
+
   if @holders.has(@tick) { @tick = @tick.checked_add(1) else return false }
   loop {
+    invariant @is_sound() and not @holders.has(@tick)
+
     while @upcoming.peek() is some(next) and next.wanted <= @tick {
+      invariant @is_sound()
+
       // This is the end of the list, unless an offset of 0 has made it late to arrive.
       @waiting.insert(@waiting.partition_point(other => is_ahead(other, next)), next)
       @upcoming.pop(is_ahead)
@@ -64,26 +85,41 @@ fn Sweep.find_next_contest(edit self) -> Bool {
 }
 
 // Returns the position in `waiting` of the command that gets this tick.
-fn Sweep.winner<T: Owned, E>(self, outranks: readonly fn(Id<T>, Id<T>) -> Bool fails E) -> Size
+fn Sweep.winner<T: Owned, E>(self, outranks: readonly fn(T, T, Tick) -> Bool fails E) -> Size
     fails E {
+  claim if succeeds and not @waiting.is_empty() { result < @waiting.size }
+
   // Those that are tagged for this tick are at the end. If there are any, the tick isn't free for
   // those that lost an earlier one.
   first = @waiting.find_where(contender => contender.wanted == @tick) else 0
   var holder = first
   for challenger in first + 1..@waiting.size {
-    if outranks(@waiting[challenger].id, @waiting[holder].id) { holder = challenger }
+    if outranks(@payload_at(challenger), @payload_at(holder), @tick) { holder = challenger }
   }
 
   holder
 }
 
+fn Sweep.payload_at(self, position: Size) -> read T {
+  @queue.commands.at(@waiting[position].id).payload
+}
+
 // Gives this tick to the command at `position` in `waiting`, and brings in its followers.
-fn Sweep.award(edit self, queue: Queue<T>, position: Size) {
+fn Sweep.award(edit self, position: Size) {
+  proved require @is_sound() and @is_at_contest() and position < @waiting.size
+  claim @is_sound()
+
   id = @waiting.remove(position).id
   @holders[@tick] = id
   @ticks[id] = @tick
-  for (follower, offset) in @followers.get(id) else return {
+  followers = @followers.get(id) else return
+  for done, (follower, offset) in followers {
+    invariant @is_sound()
+    invariant every later in followers[done..] {
+      @entries(later.0) == 0 and not @ticks.has(later.0)
+    }
+
     wanted = @tick.checked_add(offset) else continue
-    @upcoming.push(Contender(follower, queue.commands.at(follower), wanted), is_ahead)
+    @upcoming.push(Contender(follower, @queue.commands.at(follower), wanted), is_ahead)
   }
 }
