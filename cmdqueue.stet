@@ -3,7 +3,7 @@
 
 pub module
 
-part resolve, sweep, proofs/sweep_invariants
+part resolve, sweep, proofs/sweep_invariants, proofs/sweep_results
 
 must be proved
 
@@ -70,6 +70,11 @@ pub fn Queue.get(self, id: Id<T>) -> read Command<T>? { @commands.get(id) }
 
 // Returns the id of each command, in the order in which they were inserted.
 pub fn Queue.ids(self) -> List<Id<T>> {
+  claim every id: Id<T> { result.has(id) == (@get(id) is not none) }
+  claim every j in 0..result.size {
+    every i in 0..j { result[i] != result[j] }
+  }
+
   var ids = @commands.ids()
   ids.sort_by_int(id => @commands.at(id).sequence)
   ids

@@ -50,38 +50,57 @@ pub fn Queue.resolve<T: Owned + Copy, E>(
     }
   }
 
+  // Each command is either placed or reported, and only once.
+  claim if succeeds {
+    every id: Id<T> {
+      result.placed.count(placed => placed.id == id)
+          + result.bumped.count(bumped => bumped.id == id)
+        == Int(@get(id) is not none)
+    }
+  }
+
+  claim if succeeds {
+    every bumped in result.bumped {
+      @get(bumped.id) is some(command)
+        and identical(bumped.payload, command.payload)
+        and result.bears_out(bumped.reason, command, self)
+    }
+  }
+
   var sweep = Sweep.start(self)
   while sweep.find_next_contest() {
-    invariant sweep.is_sound()
+    invariant sweep.is_sound() and sweep.misses_nothing()
 
     sweep.award(sweep.winner(outranks))
   }
 
-  Timeline { placed: sweep.placed(), bumped: sweep.bumped() }
+  timeline = Timeline { placed: sweep.placed(), bumped: sweep.bumped() }
+  proof placements_obey_tags(sweep, timeline)
+  proof reasons_are_true(sweep, timeline)
+  timeline
 }
 
 fn Sweep.placed<T: Owned + Copy>(self) -> List<Placed<T>> {
   proved require @is_sound()
-  claim every j in 0..result.size {
-    every i in 0..j { result[i].tick < result[j].tick }
-  }
-
-  claim every placed in result {
-    @ticks.get(placed.id) == placed.tick
-      and @queue.get(placed.id) is some(command)
-      and identical(placed.payload, command.payload)
-  }
-
-  claim every id, tick in @ticks {
-    any placed in result { placed.id == id and placed.tick == tick }
-  }
+  claim @is_listed_by(result)
 
   @holders.map((tick, id) => Placed { id, payload: @queue.commands.at(id).payload, tick })
 }
 
 fn Sweep.bumped<T: Owned + Copy>(self) -> List<Bumped<T>> {
+  proved require @is_sound() and @is_finished()
+  claim @is_reported_by(result)
+
   var bumped = List<Bumped<T>>()
-  for id in @queue.ids() {
+  ids = @queue.ids()
+  for done, id in ids {
+    invariant every other: Id<T> {
+      bumped.count(each => each.id == other)
+        == Int(ids[..done].has(other) and not @ticks.has(other))
+    }
+
+    invariant every each in bumped { @explains(each) }
+
     if @ticks.has(id) { continue }
     command = @queue.commands.at(id)
     bumped.push(Bumped { id, payload: command.payload, reason: @reason_for(command.tag) })
@@ -106,12 +125,58 @@ fn Sweep.reason_for(self, tag: Tag<T>) -> Reason<T> {
 
 // The claims of `resolve` are written in these terms.
 
-// True if `tick` is the one that the command is tagged for, or at most its slack later.
+// True if the command is tagged for `tick`, directly or by where this timeline puts its anchor.
+pub spec fn Timeline.is_wanted(self, command: Command<T>, tick: Int) -> Bool {
+  match command.tag {
+    :at(tagged) => tick == tagged
+    :after(anchor, offset) => @places(anchor, tick - offset)
+  }
+}
+
+// True if `tick` is the one that the command is tagged for, or at most its slack later, and it has
+// only passed over ticks that are taken.
 pub spec fn Timeline.obeys_tag(self, command: Command<T>, tick: Int) -> Bool {
   match command.tag {
-    :at(wanted) => wanted <= tick <= wanted + command.slack
+    :at(wanted) => @is_first_free(tick, wanted, command.slack)
     :after(id, offset) => any anchor in @placed {
-      anchor.id == id and anchor.tick + offset <= tick <= anchor.tick + offset + command.slack
+      anchor.id == id and @is_first_free(tick, anchor.tick + offset, command.slack)
+    }
+  }
+}
+
+pub spec fn Timeline.is_first_free(self, tick: Int, wanted: Int, slack: Int) -> Bool {
+  wanted <= tick <= wanted + slack and @is_full(wanted, tick - 1)
+}
+
+// True if the reason that's given for bumping the command is so.
+pub spec fn Timeline.bears_out(
+  self,
+  reason: Reason<T>,
+  command: Command<T>,
+  queue: Queue<T>,
+) -> Bool {
+  match reason {
+    :no_free_tick(wanted, holder) => @is_wanted(command, wanted)
+      and @places(holder, wanted)
+      and @is_full(wanted, wanted + command.slack)
+    :anchor_bumped(id) => command.tag is :after(anchor, _)
+      and anchor == id
+      and any bumped in @bumped { bumped.id == id }
+    :anchor_deleted => command.tag is :after(anchor, _) and queue.get(anchor) is none
+    :past_end_of_clock => command.tag is :after(id, offset)
+      and any anchor in @placed { anchor.id == id and anchor.tick + offset > Int.max_value() }
+  }
+}
+
+pub spec fn Timeline.places(self, id: Id<T>, tick: Int) -> Bool {
+  any placed in @placed { placed.id == id and placed.tick == tick }
+}
+
+// True if each of the clock's ticks from `first` to `last` has a command.
+pub spec fn Timeline.is_full(self, first: Int, last: Int) -> Bool {
+  every tick: Tick {
+    if first <= tick <= last {
+      any placed in @placed { placed.tick == tick }
     }
   }
 }

@@ -35,12 +35,17 @@ type Sweep<T: Owned> {
 }
 
 fn Sweep.start(queue: Queue<T>) -> Sweep<T> {
-  claim identical(result.queue, queue) and result.is_sound()
+  claim identical(result.queue, queue) and result.is_sound() and result.misses_nothing()
 
   var sweep = Sweep<T> { queue, tick: queue.horizon }
   ids = queue.commands.ids()
   for done, id in ids {
     invariant sweep.contenders_are_sound() and sweep.lists_only_followers()
+    invariant sweep.skips_only_taken_ticks()
+    invariant every other in ids[..done] {
+      sweep.accounts_for(other) and sweep.lists_as_follower(other)
+    }
+
     invariant every other: Id<T> {
       if not ids[..done].has(other) { sweep.entries(other) == 0 }
     }
@@ -62,16 +67,16 @@ fn Sweep.start(queue: Queue<T>) -> Sweep<T> {
 // Moves on to the first empty tick that some command can take, and leaves just those commands
 // waiting. Returns false if there's no such tick.
 fn Sweep.find_next_contest(edit self) -> Bool {
-  proved require @is_sound()
+  proved require @is_sound() and @misses_nothing()
   claim @is_sound()
-  claim if result { @is_at_contest() }
+  claim if result { @misses_nothing() and @is_at_contest() } else { @is_finished() }
 
   if @holders.has(@tick) { @tick = @tick.checked_add(1) else return false }
   loop {
-    invariant @is_sound() and not @holders.has(@tick)
+    invariant @is_sound() and @misses_nothing() and not @holders.has(@tick)
 
     while @upcoming.peek() is some(next) and next.wanted <= @tick {
-      invariant @is_sound()
+      invariant @is_sound() and @misses_nothing()
 
       // This is the end of the list, unless an offset of 0 has made it late to arrive.
       @waiting.insert(@waiting.partition_point(other => is_ahead(other, next)), next)
@@ -106,15 +111,19 @@ fn Sweep.payload_at(self, position: Size) -> read T {
 
 // Gives this tick to the command at `position` in `waiting`, and brings in its followers.
 fn Sweep.award(edit self, position: Size) {
-  proved require @is_sound() and @is_at_contest() and position < @waiting.size
-  claim @is_sound()
+  proved require @is_sound() and @misses_nothing() and @is_at_contest() and position < @waiting.size
+  claim @is_sound() and @misses_nothing()
 
   id = @waiting.remove(position).id
   @holders[@tick] = id
   @ticks[id] = @tick
   followers = @followers.get(id) else return
   for done, (follower, offset) in followers {
-    invariant @is_sound()
+    invariant @is_sound() and @skips_only_taken_ticks()
+    invariant every other: Id<T> {
+      @accounts_for(other) or any later in followers[done..] { later.0 == other }
+    }
+
     invariant every later in followers[done..] {
       @entries(later.0) == 0 and not @ticks.has(later.0)
     }

@@ -32,6 +32,7 @@ spec fn Sweep.placements_are_sound(self) -> Bool {
     @queue.commands.get(id) is some(command)
       and wanted_tick(@queue, @ticks, id) is some(wanted)
       and @queue.horizon <= wanted <= tick <= wanted + command.slack
+      and is_taken(@holders, wanted, tick - 1)
   }
 }
 
@@ -75,4 +76,39 @@ spec fn Sweep.is_at_contest(self) -> Bool {
   not @holders.has(@tick)
     and not @waiting.is_empty()
     and every contender in @waiting { @tick <= contender.last }
+}
+
+spec fn is_taken<T: Owned>(holders: Map<Tick, Id<T>>, first: Int, last: Int) -> Bool {
+  every tick: Tick {
+    if first <= tick <= last { holders.has(tick) }
+  }
+}
+
+// No command has been forgotten, and none has let a tick go by that it could have had.
+spec fn Sweep.misses_nothing(self) -> Bool {
+  @skips_only_taken_ticks() and every id: Id<T> { @accounts_for(id) and @lists_as_follower(id) }
+}
+
+spec fn Sweep.skips_only_taken_ticks(self) -> Bool {
+  is_heap(@upcoming.items(), is_ahead)
+    and (every contender in @upcoming.items() { is_taken(@holders, contender.wanted, @tick - 1) })
+    and every contender in @waiting { is_taken(@holders, contender.wanted, @tick - 1) }
+}
+
+spec fn Sweep.accounts_for(self, id: Id<T>) -> Bool { @entries(id) > 0 or @is_settled(id) }
+
+// True if the command has a tick, or wants none so far, or has no free one left.
+spec fn Sweep.is_settled(self, id: Id<T>) -> Bool {
+  command = @queue.commands.get(id) else return true
+  wanted = wanted_tick(@queue, @ticks, id) else return true
+  @ticks.has(id) or is_taken(@holders, wanted, wanted + command.slack)
+}
+
+spec fn Sweep.lists_as_follower(self, id: Id<T>) -> Bool {
+  some(:after(anchor, _)) = @queue.commands.get(id)?.tag else return true
+  @followers.get(anchor) is some(followers) and any follower in followers { follower.0 == id }
+}
+
+spec fn Sweep.is_finished(self) -> Bool {
+  every id: Id<T> { @is_settled(id) }
 }
