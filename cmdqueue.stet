@@ -110,7 +110,11 @@ pub fn Queue.move(edit self, id: Id<T>, tag: Tag<T>) fails Refusal {
   }
 
   claim if (old self).get(id) is not none and (old self).accepts(tag) {
-    succeeds or (tag is :after(_, _) and fails :anchor_loop)
+    if tag is :after(anchor, _) and (old self).hangs_off(anchor, id) {
+      fails :anchor_loop
+    } else {
+      succeeds
+    }
   }
 
   if not @commands.has(id) { fail :unknown_command }
@@ -155,10 +159,26 @@ fn Queue.check_tag(self, tag: Tag<T>) fails Refusal {
 
 // Returns true if `sought` is `start`, or its anchor, or that one's anchor, and so on.
 fn Queue.chain_has(self, start: Id<T>, sought: Id<T>) -> Bool {
-  var link = start
-  while link != sought { link = @anchor_of(link) else return false }
+  claim result == @hangs_off(start, sought)
 
-  true
+  var link = start
+  for steps in 0..@commands.size() + 1 {
+    invariant @up_chain(start, steps) == link
+    invariant every fewer in 0..steps { @up_chain(start, fewer) != sought }
+
+    if link == sought { return true }
+    link = @anchor_of(link) else {
+      prove every more: Size {
+        if more > steps { @up_chain(start, more) is none }
+      } by {
+        chain_stays_ended(self, start, steps + 1, more)
+      }
+
+      return false
+    }
+  }
+
+  panic("a chain never loops, so it's no longer than the queue")
 }
 
 fn Queue.anchor_of(self, id: Id<T>) -> Id<T>? {
@@ -184,4 +204,22 @@ pub spec fn Queue.holds(self, id: Id<T>, payload: T, tag: Tag<T>, slack: Int) ->
 pub spec fn Queue.differs_only_in(self, id: Id<T>, before: Queue<T>) -> Bool {
   @horizon == before.horizon
     and every other: Id<T> { other == id or identical(@get(other), before.get(other)) }
+}
+
+// True if following anchors from `id` leads to `ancestor`, in any number of steps, or none.
+pub spec fn Queue.hangs_off(self, id: Id<T>, ancestor: Id<T>) -> Bool {
+  any steps: Size { @up_chain(id, steps) == ancestor }
+}
+
+pub spec fn Queue.up_chain(self, id: Id<T>, steps: Int) -> Id<T>? {
+  if steps <= 0 { return id }
+  command = try @get(try @up_chain(id, steps - 1))
+  if command.tag is :after(anchor, _) { anchor } else { none }
+}
+
+proof fn chain_stays_ended<T: Owned>(queue: Queue<T>, id: Id<T>, end: Int, steps: Int) {
+  require queue.up_chain(id, end) is none and end <= steps
+  claim queue.up_chain(id, steps) is none
+
+  if steps > end { chain_stays_ended(queue, id, end, steps - 1) }
 }
