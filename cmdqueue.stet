@@ -6,6 +6,8 @@ pub module
 part resolve, sweep, proofs/sweep_invariants, proofs/sweep_results
 
 must be proved
+must only panic explicitly
+must terminate
 
 import idmap { IdMap }
 
@@ -76,7 +78,7 @@ pub fn Queue.ids(self) -> List<Id<T>> {
   }
 
   var ids = @commands.ids()
-  ids.sort_by_int(id => @commands.at(id).sequence)
+  ids.sort_by(id => @commands.at(id).sequence)
   ids
 }
 

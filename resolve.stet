@@ -70,6 +70,7 @@ pub fn Queue.resolve<T: Owned + Copy, E>(
   var sweep = Sweep.start(self)
   while sweep.find_next_contest() {
     invariant sweep.is_sound() and sweep.misses_nothing()
+    decreases Int.max_value() - sweep.tick + Int(not sweep.holders.has(sweep.tick))
 
     sweep.award(sweep.winner(outranks))
   }
@@ -84,7 +85,12 @@ fn Sweep.placed<T: Owned + Copy>(self) -> List<Placed<T>> {
   proved require @is_sound()
   claim @is_listed_by(result)
 
-  @holders.map((tick, id) => Placed { id, payload: @queue.commands.at(id).payload, tick })
+  var placed = List<Placed<T>>()
+  for tick, id in @holders {
+    placed.push(Placed { id, payload: @queue.commands.at(id).payload, tick })
+  }
+
+  placed
 }
 
 fn Sweep.bumped<T: Owned + Copy>(self) -> List<Bumped<T>> {

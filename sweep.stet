@@ -71,9 +71,12 @@ fn Sweep.find_next_contest(edit self) -> Bool {
   claim @is_sound()
   claim if result { @misses_nothing() and @is_at_contest() } else { @is_finished() }
 
+  claim if result { @tick >= old @tick + Int((old @holders).has(old @tick)) }
+
   if @holders.has(@tick) { @tick = @tick.checked_add(1) else return false }
   loop {
     invariant @is_sound() and @misses_nothing() and not @holders.has(@tick)
+    decreases Int.max_value() - @tick
 
     while @upcoming.peek() is some(next) and next.wanted <= @tick {
       invariant @is_sound() and @misses_nothing()
@@ -92,7 +95,8 @@ fn Sweep.find_next_contest(edit self) -> Bool {
 // Returns the position in `waiting` of the command that gets this tick.
 fn Sweep.winner<T: Owned, E>(self, outranks: readonly fn(T, T, Tick) -> Bool fails E) -> Size
     fails E {
-  claim if succeeds and not @waiting.is_empty() { result < @waiting.size }
+  proved require @is_sound() and @is_at_contest()
+  claim if succeeds { result < @waiting.size }
 
   // Those that are tagged for this tick are at the end. If there are any, the tick isn't free for
   // those that lost an earlier one.
@@ -106,6 +110,8 @@ fn Sweep.winner<T: Owned, E>(self, outranks: readonly fn(T, T, Tick) -> Bool fai
 }
 
 fn Sweep.payload_at(self, position: Size) -> read T {
+  proved require @is_sound() and position < @waiting.size
+
   @queue.commands.at(@waiting[position].id).payload
 }
 
@@ -113,6 +119,7 @@ fn Sweep.payload_at(self, position: Size) -> read T {
 fn Sweep.award(edit self, position: Size) {
   proved require @is_sound() and @misses_nothing() and @is_at_contest() and position < @waiting.size
   claim @is_sound() and @misses_nothing()
+  claim @tick == old @tick and @holders.has(@tick)
 
   id = @waiting.remove(position).id
   @holders[@tick] = id
