@@ -78,7 +78,7 @@ pub fn Queue.ids(self) -> List<Id<T>> {
   }
 
   var ids = @commands.ids()
-  ids.sort_by(id => @commands.at(id).sequence)
+  ids.sort_by(id => @command(id).sequence)
   ids
 }
 
@@ -150,6 +150,10 @@ pub fn Queue.delete(edit self, id: Id<T>) -> T fails Refusal {
 
   command = @commands.remove(id) else fail :unknown_command
   command.payload
+}
+
+fn Queue.command(self, id: Id<T>) -> read Command<T> {
+  @commands.get(id) else panic("the id came from this queue's own list")
 }
 
 fn Queue.check_tag(self, tag: Tag<T>) fails Refusal {

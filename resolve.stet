@@ -87,7 +87,7 @@ fn Sweep.placed<T: Owned + Copy>(self) -> List<Placed<T>> {
 
   var placed = List<Placed<T>>()
   for tick, id in @holders {
-    placed.push(Placed { id, payload: @queue.commands.at(id).payload, tick })
+    placed.push(Placed { id, payload: @queue.command(id).payload, tick })
   }
 
   placed
@@ -108,7 +108,7 @@ fn Sweep.bumped<T: Owned + Copy>(self) -> List<Bumped<T>> {
     invariant every each in bumped { @explains(each) }
 
     if @ticks.has(id) { continue }
-    command = @queue.commands.at(id)
+    command = @queue.command(id)
     bumped.push(Bumped { id, payload: command.payload, reason: @reason_for(command.tag) })
   }
 

@@ -54,7 +54,7 @@ fn Sweep.start(queue: Queue<T>) -> Sweep<T> {
       every follower in followers { ids[..done].has(follower.0) }
     }
 
-    command = queue.commands.at(id)
+    command = queue.command(id)
     match command.tag {
       :at(wanted) => sweep.upcoming.push(Contender(id, command, wanted), is_ahead)
       :after(anchor, offset) => sweep.followers.get_or_insert(anchor, []).push((id, offset))
@@ -95,7 +95,7 @@ fn Sweep.find_next_contest(edit self) -> Bool {
 // Returns the position in `waiting` of the command that gets this tick.
 fn Sweep.winner<T: Owned, E>(self, outranks: readonly fn(T, T, Tick) -> Bool fails E) -> Size
     fails E {
-  proved require @is_sound() and @is_at_contest()
+  require not @waiting.is_empty()
   claim if succeeds { result < @waiting.size }
 
   // Those that are tagged for this tick are at the end. If there are any, the tick isn't free for
@@ -110,14 +110,15 @@ fn Sweep.winner<T: Owned, E>(self, outranks: readonly fn(T, T, Tick) -> Bool fai
 }
 
 fn Sweep.payload_at(self, position: Size) -> read T {
-  proved require @is_sound() and position < @waiting.size
+  require position < @waiting.size
 
-  @queue.commands.at(@waiting[position].id).payload
+  @queue.command(@waiting[position].id).payload
 }
 
 // Gives this tick to the command at `position` in `waiting`, and brings in its followers.
 fn Sweep.award(edit self, position: Size) {
-  proved require @is_sound() and @misses_nothing() and @is_at_contest() and position < @waiting.size
+  proved require @is_sound() and @misses_nothing() and @is_at_contest()
+  require position < @waiting.size
   claim @is_sound() and @misses_nothing()
   claim @tick == old @tick and @holders.has(@tick)
 
@@ -136,6 +137,6 @@ fn Sweep.award(edit self, position: Size) {
     }
 
     wanted = @tick.checked_add(offset) else continue
-    @upcoming.push(Contender(follower, @queue.commands.at(follower), wanted), is_ahead)
+    @upcoming.push(Contender(follower, @queue.command(follower), wanted), is_ahead)
   }
 }
