@@ -1,0 +1,73 @@
+// Resolves loads that are far larger than a real one, in the shapes that are hardest for the queue,
+// and prints how long each took.
+
+import cmdqueue { Id, Queue, Timeline }
+import random
+
+// Each payload is the command's rank.
+fn resolve(title: Str, queue: Queue<Int>) -> Timeline<Int> {
+  start = Clock.monotonic()
+  timeline = queue.resolve((challenger, holder, _) => challenger > holder)
+  Console.print(
+    "{title}: {timeline.placed.size} placed and {timeline.bumped.size} bumped in {Clock.monotonic() - start}"
+  )
+  timeline
+}
+
+fn check(holds: Bool, what: Str) {
+  if not holds { panic("expected that {what}") }
+}
+
+fn busy_load(size: Size) {
+  var queue = Queue<Int>.new(0), rng = random.new(1)
+  var ids: List<Id<Int>> = [queue.insert(0, :at(0))]
+  for _ in 1..size {
+    ids.push(
+      if rng.below(2) == 0 {
+        queue.insert(rng.below(10), :at(rng.below(2 * size)), slack: rng.below(10))
+      } else {
+        queue.insert(
+          rng.below(10),
+          :after(ids[rng.below(ids.size)], rng.below(600)),
+          slack: rng.below(10),
+        )
+      }
+    )
+  }
+
+  timeline = resolve("busy load", queue)
+  check(timeline.placed.size + timeline.bumped.size == size, "no command is lost")
+  check(timeline == resolve("the same again", queue), "the timeline repeats")
+}
+
+fn long_chain(size: Size) {
+  var queue = Queue<Int>.new(0)
+  first = queue.insert(0, :at(0))
+  var last = first
+  for _ in 1..size { last = queue.insert(0, :after(last, 2)) }
+
+  var is_refused = false
+  queue.move(first, :after(last, 1)) catch :anchor_loop { is_refused = true }
+  check(is_refused, "the loop is refused")
+
+  queue.move(first, :at(7))
+  check(resolve("one chain", queue).placed.last()?.tick == 7 + 2 * (size - 1), "the chain follows")
+
+  _ = queue.insert(1, :at(7))
+  check(resolve("its anchor bumped", queue).bumped.size == size, "the whole chain is bumped")
+}
+
+fn pile_up(size: Size, slack: Size) {
+  var queue = Queue<Int>.new(0)
+  for rank in 0..size { _ = queue.insert(rank, :at(0), slack) }
+  timeline = resolve("one tick, slack {slack}", queue)
+  check(timeline.placed.size == min(size, slack + 1), "the slack is filled")
+  check(timeline.placed.all(placed => placed.payload == size - 1 - placed.tick), "rank decides")
+}
+
+fn main() {
+  busy_load(1_000_000)
+  long_chain(1_000_000)
+  pile_up(1_000_000, slack: 10)
+  pile_up(10_000, slack: 10_000)
+}
