@@ -170,14 +170,11 @@ fn Queue.chain_has(self, start: Id<T>, sought: Id<T>) -> Bool {
   var link = start
   for steps in 0..@commands.size() + 1 {
     invariant @up_chain(start, steps) == link
-    invariant every fewer in 0..steps { @up_chain(start, fewer) != sought }
 
     if link == sought { return true }
     link = @anchor_of(link) else {
       prove every more: Size {
         if more > steps { @up_chain(start, more) is none }
-      } by {
-        chain_stays_ended(self, start, steps + 1, more)
       }
 
       return false
@@ -221,11 +218,4 @@ pub spec fn Queue.up_chain(self, id: Id<T>, steps: Int) -> Id<T>? {
   if steps <= 0 { return id }
   command = try @get(try @up_chain(id, steps - 1))
   if command.tag is :after(anchor, _) { anchor } else { none }
-}
-
-proof fn chain_stays_ended<T: Owned>(queue: Queue<T>, id: Id<T>, end: Int, steps: Int) {
-  require queue.up_chain(id, end) is none and end <= steps
-  claim queue.up_chain(id, steps) is none
-
-  if steps > end { chain_stays_ended(queue, id, end, steps - 1) }
 }

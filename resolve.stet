@@ -69,6 +69,7 @@ pub fn Queue.resolve<T: Owned + Copy, E>(
 
   var sweep = Sweep.start(self)
   while sweep.find_next_contest() {
+    // The claims above follow from this, whichever command wins each contest.
     invariant sweep.is_sound() and sweep.misses_nothing()
     decreases Int.max_value() - sweep.tick + Int(not sweep.holders.has(sweep.tick))
 

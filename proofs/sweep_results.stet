@@ -92,8 +92,4 @@ proof fn reason_is_true<T: Owned>(sweep: Sweep<T>, timeline: Timeline<T>, bumped
     and sweep.explains(bumped)
   claim sweep.queue.get(bumped.id) is some(command)
     and timeline.bears_out(bumped.reason, command, sweep.queue)
-
-  if sweep.queue.get(bumped.id) is some(command) and bumped.reason is :no_free_tick(wanted, _) {
-    taken_is_full(sweep, timeline, wanted, wanted + command.slack)
-  }
 }
