@@ -22,10 +22,12 @@
 7. The same queue and the same priority answers give the same timeline.
 
 ## Other rules that a user would notice
-- A refused edit changes nothing.
+- A command can't be given an anchor that has been deleted.
+- A move keeps the command's slack, and its place in the order of inserts.
+- Bumped commands are listed in the order in which they were inserted.
 - The lookup is only asked about commands that could both take the tick in question. Each in turn
   challenges the best so far, so ranks that go round in a circle still give a timeline.
-- An offset can't be negative. It can be 0, but the anchor keeps its tick whatever their ranks, so
-  the follower needs slack.
+- An offset can be 0, but the anchor keeps its tick whatever their ranks, so the follower needs
+  slack.
 - The clock's last tick is the largest Int. Slack ends there, and a command whose offset goes past
   it is bumped.

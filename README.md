@@ -1,3 +1,97 @@
 # cmdqueue
 
-A Stet package that plans a spacecraft's command load. SPEC.md says what it's for.
+A Stet package that plans a spacecraft's command load. You queue commands at absolute clock ticks,
+or at an offset after another command, and it resolves them into a timeline with one command to a
+tick. Your own priority rules settle each clash, and whatever doesn't fit is reported with a reason.
+
+Add it to your program with `stet add PATH/TO/THIS/FOLDER flight/cmdqueue`.
+
+```stet
+import flight/cmdqueue { Queue }
+
+data Telecommand { name: Text, rank: Int }
+
+fn main() {
+  var queue = Queue<Telecommand>.new(horizon: 1_000)
+  on = queue.insert(Telecommand { name: "camera on", rank: 1 }, :at(1_500), slack: 5)
+  _ = queue.insert(Telecommand { name: "camera off", rank: 1 }, :after(on, 90), slack: 5)
+  _ = queue.insert(Telecommand { name: "trim burn", rank: 9 }, :at(1_500))
+  _ = queue.insert(Telecommand { name: "ping", rank: 0 }, :at(1_500))
+
+  timeline = queue.resolve((challenger, holder, _tick) => challenger.rank > holder.rank)
+  for placed in timeline.placed { Console.print("{placed.tick} {placed.payload.name}") }
+  for bumped in timeline.bumped { Console.print("bumped: {bumped.payload.name}") }
+}
+```
+
+```
+1500 trim burn
+1501 camera on
+1591 camera off
+bumped: ping
+```
+
+demo/main.stet goes further, with ranks that depend on the mission's phase, a replan and refused
+edits. Build it with `stet build demo/main.stet -o tmp/demo`, and run `tmp/demo`.
+
+## Calls
+
+| Call | What it does |
+|-|-|
+| `Queue<T>.new(horizon)` | Makes an empty queue for your payload type. |
+| `insert(payload, tag, slack = 0)` | Adds a command and returns its id. A tag is `:at(tick)` or `:after(anchor, offset)`. |
+| `move(id, tag)` | Gives it a new tag. Everything that hangs off it follows. |
+| `set_slack(id, slack)` | Changes how many ticks late it may run. |
+| `delete(id)` | Removes it and returns its payload. What hangs off it is bumped until it's moved. |
+| `get(id)`, `ids()` | Read the queue. |
+| `resolve(outranks)` | Returns `placed`, in tick order, and `bumped`. The queue isn't changed. |
+
+An edit fails with `:before_horizon`, `:unknown_command`, `:unknown_anchor` or `:anchor_loop`. An
+offset or a slack is a `Ticks`, which can't be negative, so check a number from outside with
+`Ticks.of(n)`. Use an id only with the queue that gave it out, or a later copy of that queue.
+
+## How a clash is settled
+
+`outranks(challenger, holder, tick)` says whether the challenger ranks strictly higher at that tick.
+It can read but not change anything, and if it fails, then so does `resolve`.
+
+1. Of the commands that are tagged for a tick, the highest ranked gets it.
+2. A loser shifts to the next free tick inside its slack. A tick is free if nobody is tagged for it.
+   If several losers could take it, the highest ranked does.
+3. A tie goes to the earlier tagged tick, and then to the earlier insert.
+4. What's left is bumped, as `:no_free_tick(tick, holder)`, `:anchor_bumped(anchor)`,
+   `:anchor_deleted` or `:past_end_of_clock`.
+
+## What's proved
+
+Of every timeline, whatever the lookup answers, even if it contradicts itself:
+- It's in tick order, no two commands share a tick, and none is before the horizon.
+- An absolute command sits at its tag plus at most its slack. A relative one sits at its anchor's
+  resolved tick plus its offset plus at most its slack, so its anchor is in the timeline too.
+- Each queued command is either placed or bumped, just once, with its own payload.
+- No command is shifted past an empty tick, and each reason for a bump is true. So a command is only
+  bumped for lack of room if every tick from its tag to the end of its slack is taken.
+- `resolve` ends and doesn't panic, as long as the same is true of the lookup.
+
+Of edits:
+- An absolute tag is rejected exactly when it's before the horizon. A move is refused as a loop
+  exactly when the new anchor is the command itself or hangs off it.
+- An edit changes just the command that it names, as asked, and a refused one changes nothing.
+
+The proofs are checked for payloads of Int (edits) and Text (`resolve`), and rely on the claims of
+Stet's standard library.
+
+## What's only tested
+
+These are compared with a slow model, on generated edits and lookups:
+- Who wins each clash, by rules 1 to 3 above.
+- That the same queue and the same answers give the same timeline.
+- That no series of edits leaves a loop in the queue. A move that ran into one would panic.
+
+## Speed
+
+In an optimized build, a busy load of a million commands resolves in under 2 s
+(bench/large_loads.stet). Each tick is contested among all who are waiting for it, so n commands on
+one tick, with slack for them all, take n²/2 lookups. That's 0.3 s for 10,000, and 40 s for 100,000.
+A move walks its new anchor's chain. In a development build, inserts slow down as the queue grows,
+to about a second in all for 40,000.

@@ -209,7 +209,7 @@ pub spec fn Queue.differs_only_in(self, id: Id<T>, before: Queue<T>) -> Bool {
     and every other: Id<T> { other == id or identical(@get(other), before.get(other)) }
 }
 
-// True if following anchors from `id` leads to `ancestor`, in any number of steps, or none.
+// True if following anchors from `id` leads to `ancestor`, or if they're the same command.
 pub spec fn Queue.hangs_off(self, id: Id<T>, ancestor: Id<T>) -> Bool {
   any steps: Size { @up_chain(id, steps) == ancestor }
 }
