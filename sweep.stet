@@ -69,6 +69,9 @@ fn Sweep.start(queue: Queue<T>) -> Sweep<T> {
 fn Sweep.find_next_contest(edit self) -> Bool {
   proved require @is_sound() and @misses_nothing()
   claim @is_sound()
+
+  // This stands alone so that an importer's build can use it to remove a guard.
+  claim if result { not @waiting.is_empty() }
   claim if result { @misses_nothing() and @is_at_contest() } else { @is_finished() }
 
   claim if result { @tick >= old @tick + Int((old @holders).has(old @tick)) }
