@@ -55,16 +55,25 @@ pub type Queue<T: Owned> {
   pub readonly horizon: Tick,
   commands: IdMap<Command<T>>,
   inserted: Int,
+  // The id that each insert returned, even if that command has since been deleted.
+  issued: ProofOnly<List<Id<T>>>,
 }
   // No command is tagged earlier than the horizon.
   claim every id: Id<T> {
     if @commands.get(id)?.tag is some(:at(tick)) { tick >= @horizon }
   }
+  // A command's sequence is its place in the order of inserts, so no two commands share one.
+  claim @inserted == @issued.size
+  claim every id: Id<T> {
+    if @commands.get(id) is some(command) { @issued.get(command.sequence) == id }
+  }
+  claim every pub method except [insert] { @issued == old @issued }
 
 pub fn Queue.new(horizon: Tick) -> Queue<T> {
   claim result.horizon == horizon and every id: Id<T> { result.get(id) is none }
+  claim result.issued.is_empty()
 
-  Queue { horizon, commands: IdMap.new(), inserted: 0 }
+  Queue { horizon, commands: IdMap.new(), inserted: 0, issued: proof_only([]) }
 }
 
 // Returns the command, or none if it has been deleted.
@@ -74,7 +83,7 @@ pub fn Queue.get(self, id: Id<T>) -> read Command<T>? { @commands.get(id) }
 pub fn Queue.ids(self) -> List<Id<T>> {
   claim every id: Id<T> { result.has(id) == (@get(id) is not none) }
   claim every j in 0..result.size {
-    every i in 0..j { result[i] != result[j] }
+    every i in 0..j { @is_older(result[i], result[j]) }
   }
 
   var ids = @commands.ids()
@@ -94,10 +103,16 @@ pub fn Queue.insert(edit self, take payload: T, tag: Tag<T>, slack: Ticks = 0) -
     identical(self, old self)
   }
 
+  claim if succeeds {
+    @issued == old @issued + [result]
+      and every other: Id<T> { (old self).get(other) is none or @is_older(other, result) }
+  }
+
   @check_tag(tag)
-  sequence = @inserted
+  id = @commands.add(Command { payload, tag, slack, sequence: @inserted })
   @inserted += 1
-  @commands.add(Command { payload, tag, slack, sequence })
+  @issued = proof_only(@issued + [id])
+  id
 }
 
 // Gives a command a new tag. Everything that hangs off it follows.
@@ -119,6 +134,8 @@ pub fn Queue.move(edit self, id: Id<T>, tag: Tag<T>) fails Refusal {
     }
   }
 
+  claim @keeps_order_of(old self)
+
   if not @commands.has(id) { fail :unknown_command }
   @check_tag(tag)
   if tag is :after(anchor, _) and @chain_has(anchor, id) { fail :anchor_loop }
@@ -131,6 +148,8 @@ pub fn Queue.set_slack(edit self, id: Id<T>, slack: Ticks) fails Refusal {
   } else {
     fails and identical(self, old self)
   }
+
+  claim @keeps_order_of(old self)
 
   edit command = @commands.get(id) else fail :unknown_command
   command.slack = slack
@@ -207,6 +226,17 @@ pub spec fn Queue.holds(self, id: Id<T>, payload: T, tag: Tag<T>, slack: Int) ->
 pub spec fn Queue.differs_only_in(self, id: Id<T>, before: Queue<T>) -> Bool {
   @horizon == before.horizon
     and every other: Id<T> { other == id or identical(@get(other), before.get(other)) }
+}
+
+// True if both commands are in the queue, and `a` was inserted first.
+pub spec fn Queue.is_older(self, a: Id<T>, b: Id<T>) -> Bool {
+  @get(a) is some(first) and @get(b) is some(second) and first.sequence < second.sequence
+}
+
+pub spec fn Queue.keeps_order_of(self, before: Queue<T>) -> Bool {
+  every a: Id<T> {
+    every b: Id<T> { @is_older(a, b) == before.is_older(a, b) }
+  }
 }
 
 // True if following anchors from `id` leads to `ancestor`, or if they're the same command.

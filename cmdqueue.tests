@@ -44,3 +44,15 @@ test "ids stay in the order of insertion when one is deleted" {
 }
 
 expect "{Refusal.before_horizon(99, 100)}" == "tick 99 is before the upload horizon, tick 100"
+
+test "a command that's moved or given slack keeps its place in the order of inserts" {
+  var queue = Queue<Text>.new(0)
+  ids = ["a", "b", "c"].map(name => queue.insert(name, :at(1)))
+  queue.set_slack(ids[1], 1)
+  queue.move(ids[0], :at(2))
+  queue.move(ids[0], :at(1))
+  expect queue.ids() == ids
+
+  timeline = queue.resolve((_, _, _) => false)
+  expect timeline.placed.map(placed => placed.payload) == ["a", "b"]
+}

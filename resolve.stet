@@ -67,6 +67,9 @@ pub fn Queue.resolve<T: Owned + Copy, E>(
     }
   }
 
+  // The bumped commands are in the order in which they were inserted.
+  claim if succeeds { @is_in_order(result.bumped) }
+
   var sweep = Sweep.start(self)
   while sweep.find_next_contest() {
     // The claims above follow from this, whichever command wins each contest.
@@ -97,6 +100,7 @@ fn Sweep.placed<T: Owned + Copy>(self) -> List<Placed<T>> {
 fn Sweep.bumped<T: Owned + Copy>(self) -> List<Bumped<T>> {
   proved require @is_sound() and @is_finished()
   claim @is_reported_by(result)
+  claim @queue.is_in_order(result)
 
   var bumped = List<Bumped<T>>()
   ids = @queue.ids()
@@ -107,6 +111,10 @@ fn Sweep.bumped<T: Owned + Copy>(self) -> List<Bumped<T>> {
     }
 
     invariant every each in bumped { @explains(each) }
+    invariant @queue.is_in_order(bumped)
+    invariant every each in bumped {
+      every later in ids[done..] { @queue.is_older(each.id, later) }
+    }
 
     if @ticks.has(id) { continue }
     command = @queue.command(id)
@@ -131,6 +139,12 @@ fn Sweep.reason_for(self, tag: Tag<T>) -> Reason<T> {
 }
 
 // The claims of `resolve` are written in these terms.
+
+pub spec fn Queue.is_in_order(self, bumped: [Bumped<T>]) -> Bool {
+  every j in 0..bumped.size {
+    every i in 0..j { @is_older(bumped[i].id, bumped[j].id) }
+  }
+}
 
 // True if the command is tagged for `tick`, directly or by where this timeline puts its anchor.
 pub spec fn Timeline.is_wanted(self, command: Command<T>, tick: Int) -> Bool {

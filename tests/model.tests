@@ -155,6 +155,12 @@ fn erratic(seed: u64, challenger: Int, holder: Int, tick: Int) -> Bool {
 }
 
 fn Both.expect_same_timelines(self, seed: u64) {
+  var queued = List<Id<Int>>()
+  for number, row in @rows {
+    if not row.is_deleted { queued.push(@ids[number]) }
+  }
+
+  expect @queue.ids() == queued
   expect @queue.resolve((a, b, _) => a % 3 > b % 3) == @model_timeline((a, b, _) => a % 3 > b % 3)
 
   timeline = @queue.resolve((a, b, tick) => erratic(seed, a, b, tick))
