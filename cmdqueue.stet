@@ -3,7 +3,7 @@
 
 pub module
 
-part resolve, sweep, proofs/sweep_invariants, proofs/sweep_results
+part resolve, sweep, proofs/chains, proofs/sweep_invariants, proofs/sweep_results
 
 must be proved
 must only panic explicitly
@@ -67,6 +67,12 @@ pub type Queue<T: Owned> {
   claim every id: Id<T> {
     if @commands.get(id) is some(command) { @issued.get(command.sequence) == id }
   }
+  // No anchor chain loops back on itself. A loop could only come of a deleted anchor's id being
+  // given to a new command. IdMap says that it never does that, but has no claim to prove it from.
+  claim if not @has_reused_an_id() { has_no_loop(@commands) }
+  claim every id: Id<T> {
+    if next_link(@commands, id) is some(anchor) { @issued.has(anchor) }
+  }
   claim every pub method except [insert] { @issued == old @issued }
 
 pub fn Queue.new(horizon: Tick) -> Queue<T> {
@@ -110,6 +116,7 @@ pub fn Queue.insert(edit self, take payload: T, tag: Tag<T>, slack: Ticks = 0) -
 
   @check_tag(tag)
   id = @commands.add(Command { payload, tag, slack, sequence: @inserted })
+  proof insert_makes_no_loop(old @commands, @commands, id)
   @inserted += 1
   @issued = proof_only(@issued + [id])
   id
@@ -135,11 +142,13 @@ pub fn Queue.move(edit self, id: Id<T>, tag: Tag<T>) fails Refusal {
   }
 
   claim @keeps_order_of(old self)
+  claim never panics except [Queue.panic_at_loop]
 
   if not @commands.has(id) { fail :unknown_command }
   @check_tag(tag)
   if tag is :after(anchor, _) and @chain_has(anchor, id) { fail :anchor_loop }
   @commands.at(id).tag = tag
+  proof edit_makes_no_loop(old @commands, @commands, id)
 }
 
 pub fn Queue.set_slack(edit self, id: Id<T>, slack: Ticks) fails Refusal {
@@ -153,6 +162,7 @@ pub fn Queue.set_slack(edit self, id: Id<T>, slack: Ticks) fails Refusal {
 
   edit command = @commands.get(id) else fail :unknown_command
   command.slack = slack
+  proof edit_makes_no_loop(old @commands, @commands, id)
 }
 
 // Removes a command, and returns its payload. Those that hang off it stay in the queue, and are
@@ -168,6 +178,7 @@ pub fn Queue.delete(edit self, id: Id<T>) -> T fails Refusal {
   }
 
   command = @commands.remove(id) else fail :unknown_command
+  proof edit_makes_no_loop(old @commands, @commands, id)
   command.payload
 }
 
@@ -188,19 +199,26 @@ fn Queue.chain_has(self, start: Id<T>, sought: Id<T>) -> Bool {
 
   var link = start
   for steps in 0..@commands.size() + 1 {
-    invariant @up_chain(start, steps) == link
+    invariant up_chain(@commands, start, steps) == link
 
     if link == sought { return true }
     link = @anchor_of(link) else {
       prove every more: Size {
-        if more > steps { @up_chain(start, more) is none }
+        if more > steps { up_chain(@commands, start, more) is none }
       }
 
       return false
     }
   }
 
-  panic("a chain never loops, so it's no longer than the queue")
+  proof chain_ends(@commands, start)
+  @panic_at_loop()
+}
+
+fn Queue.panic_at_loop(self) -> never {
+  proved require @has_reused_an_id()
+
+  panic("IdMap never reuses an id, so no chain loops")
 }
 
 fn Queue.anchor_of(self, id: Id<T>) -> Id<T>? {
@@ -239,13 +257,30 @@ pub spec fn Queue.keeps_order_of(self, before: Queue<T>) -> Bool {
   }
 }
 
+pub spec fn Queue.has_reused_an_id(self) -> Bool { not @issued.all_distinct(id => id) }
+
 // True if following anchors from `id` leads to `ancestor`, or if they're the same command.
 pub spec fn Queue.hangs_off(self, id: Id<T>, ancestor: Id<T>) -> Bool {
-  any steps: Size { @up_chain(id, steps) == ancestor }
+  leads_to(@commands, id, ancestor)
 }
 
-pub spec fn Queue.up_chain(self, id: Id<T>, steps: Int) -> Id<T>? {
-  if steps <= 0 { return id }
-  command = try @get(try @up_chain(id, steps - 1))
+// These take the commands alone, since a Queue isn't valid until its edit is known to make no loop.
+
+spec fn has_no_loop<T: Owned>(commands: IdMap<Command<T>>) -> Bool {
+  every id: Id<T> {
+    if next_link(commands, id) is some(anchor) { not leads_to(commands, anchor, id) }
+  }
+}
+
+spec fn leads_to<T: Owned>(commands: IdMap<Command<T>>, id: Id<T>, ancestor: Id<T>) -> Bool {
+  any steps: Size { up_chain(commands, id, steps) == ancestor }
+}
+
+spec fn up_chain<T: Owned>(commands: IdMap<Command<T>>, id: Id<T>, steps: Int) -> Id<T>? {
+  if steps <= 0 { id } else { next_link(commands, try up_chain(commands, id, steps - 1)) }
+}
+
+spec fn next_link<T: Owned>(commands: IdMap<Command<T>>, id: Id<T>) -> Id<T>? {
+  command = try commands.get(id)
   if command.tag is :after(anchor, _) { anchor } else { none }
 }

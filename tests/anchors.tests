@@ -75,6 +75,24 @@ test "a chain can't loop back on itself, but can be turned round" {
   expect placements(queue.resolve(by_rank)) == "c@10 b@11 a@12"
 }
 
+// The proof that no chain loops takes it on trust that an id is never reused.
+test "a new command doesn't inherit a deleted anchor's followers, so it can't close a loop" {
+  var queue = Queue<Job>.new(0)
+  var anchor = queue.insert(job("anchor"), :at(10))
+  follower = queue.insert(job("follower"), :after(anchor, 1))
+  var issued = Set.of([anchor])
+  for _ in 0..1_000 {
+    _ = queue.delete(anchor)
+    anchor = queue.insert(job("successor"), :after(follower, 1))
+    expect not issued.has(anchor)
+    issued.add(anchor)
+  }
+
+  expect queue.resolve(by_rank).bumped.map(bumped => bumped.reason)
+    == [:anchor_deleted, :anchor_bumped(follower)]
+  expect queue.move(follower, :after(anchor, 1)) fails :anchor_loop
+}
+
 test "an offset of 0 never takes its anchor's tick" {
   var queue = Queue<Job>.new(0)
   anchor = queue.insert(job("anchor"), :at(10))

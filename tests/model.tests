@@ -161,6 +161,7 @@ fn Both.expect_same_timelines(self, seed: u64) {
   }
 
   expect @queue.ids() == queued
+  expect Set.of(@ids).size == @ids.size
   expect @queue.resolve((a, b, _) => a % 3 > b % 3) == @model_timeline((a, b, _) => a % 3 > b % 3)
 
   timeline = @queue.resolve((a, b, tick) => erratic(seed, a, b, tick))
