@@ -3,7 +3,8 @@
 
 pub module
 
-part resolve, sweep, proofs/chains, proofs/sweep_invariants, proofs/sweep_results
+part resolve, contest, sweep
+part proofs/chains, proofs/sweep_invariants, proofs/sweep_contests, proofs/sweep_results
 
 must be proved
 must only panic explicitly

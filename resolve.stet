@@ -70,18 +70,33 @@ pub fn Queue.resolve<T: Owned + Copy, E>(
   // The bumped commands are in the order in which they were inserted.
   claim if succeeds { @is_in_order(result.bumped) }
 
+  // The lookup is only asked about two commands that could both take the tick in question.
+  claim if succeeds {
+    every ask<T>(challenger, holder, tick, _) returned _ {
+      result.contest(self, tick).are_rivals(challenger, holder)
+    }
+  }
+
   var sweep = Sweep.start(self)
   while sweep.find_next_contest() {
     // The claims above follow from this, whichever command wins each contest.
-    invariant sweep.is_sound() and sweep.misses_nothing()
+    invariant sweep.is_sound() and sweep.misses_nothing() and sweep.keeps_tie_order()
+    invariant asked_only_about_rivals(self, SpecMap.of(sweep.ticks), sweep.tick)
     decreases Int.max_value() - sweep.tick + Int(not sweep.holders.has(sweep.tick))
 
-    sweep.award(sweep.winner(outranks))
+    spec before = SpecMap.of(sweep.ticks)
+    proof waiting_has_the_bids(sweep)
+    winner = sweep.winner(outranks)
+    prove asked_only_about_rivals(self, before, sweep.tick)
+    sweep.award(winner)
+    proof rivals_stay_rivals(self, before, SpecMap.of(sweep.ticks), sweep.tick)
   }
 
   timeline = Timeline { placed: sweep.placed(), bumped: sweep.bumped() }
   proof placements_obey_tags(sweep, timeline)
   proof reasons_are_true(sweep, timeline)
+  proof timeline_has_the_ticks(sweep, timeline)
+  proof rivals_stay_rivals(self, SpecMap.of(sweep.ticks), ticks_of(timeline.placed), sweep.tick)
   timeline
 }
 

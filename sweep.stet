@@ -36,12 +36,13 @@ type Sweep<T: Owned> {
 
 fn Sweep.start(queue: Queue<T>) -> Sweep<T> {
   claim identical(result.queue, queue) and result.is_sound() and result.misses_nothing()
+  claim result.keeps_tie_order()
 
   var sweep = Sweep<T> { queue, tick: queue.horizon }
   ids = queue.commands.ids()
   for done, id in ids {
     invariant sweep.contenders_are_sound() and sweep.lists_only_followers()
-    invariant sweep.skips_only_taken_ticks()
+    invariant sweep.skips_only_taken_ticks() and sweep.keeps_tie_order()
     invariant every other in ids[..done] {
       sweep.accounts_for(other) and sweep.lists_as_follower(other)
     }
@@ -67,22 +68,26 @@ fn Sweep.start(queue: Queue<T>) -> Sweep<T> {
 // Moves on to the first empty tick that some command can take, and leaves just those commands
 // waiting. Returns false if there's no such tick.
 fn Sweep.find_next_contest(edit self) -> Bool {
-  proved require @is_sound() and @misses_nothing()
+  proved require @is_sound() and @misses_nothing() and @keeps_tie_order()
   claim @is_sound()
 
   // This stands alone so that an importer's build can use it to remove a guard.
   claim if result { not @waiting.is_empty() }
   claim if result { @misses_nothing() and @is_at_contest() } else { @is_finished() }
 
+  claim if result { @has_called_up_all() and @keeps_tie_order() }
+  claim @tick >= old @tick
   claim if result { @tick >= old @tick + Int((old @holders).has(old @tick)) }
 
   if @holders.has(@tick) { @tick = @tick.checked_add(1) else return false }
   loop {
     invariant @is_sound() and @misses_nothing() and not @holders.has(@tick)
+    invariant @keeps_tie_order()
     decreases Int.max_value() - @tick
 
     while @upcoming.peek() is some(next) and next.wanted <= @tick {
       invariant @is_sound() and @misses_nothing()
+      invariant @keeps_tie_order()
 
       // This is the end of the list, unless an offset of 0 has made it late to arrive.
       @waiting.insert(@waiting.partition_point(other => is_ahead(other, next)), next)
@@ -99,17 +104,37 @@ fn Sweep.find_next_contest(edit self) -> Bool {
 fn Sweep.winner<T: Owned, E>(self, outranks: readonly fn(T, T, Tick) -> Bool fails E) -> Size
     fails E {
   require not @waiting.is_empty()
+  proved require @lists_the_bids()
   claim if succeeds { result < @waiting.size }
+  claim before ask<T>(challenger, holder, tick, _) {
+    tick == @tick and @contest(tick).are_rivals(challenger, holder)
+  }
+
+  claim every ask<T>(challenger, holder, tick, _) returned _ {
+    tick == @tick and @contest(tick).are_rivals(challenger, holder)
+  }
 
   // Those that are tagged for this tick are at the end. If there are any, the tick isn't free for
   // those that lost an earlier one.
   first = @waiting.find_where(contender => contender.wanted == @tick) else 0
+  proof entrants_are_at_the_end(self, first)
   var holder = first
   for challenger in first + 1..@waiting.size {
-    if outranks(@payload_at(challenger), @payload_at(holder), @tick) { holder = challenger }
+    proof entrants_are_rivals(@contest(@tick), @waiting[challenger].id, @waiting[holder].id)
+    if ask(@payload_at(challenger), @payload_at(holder), @tick, outranks) { holder = challenger }
   }
 
   holder
+}
+
+// A claim can't name the calls of a closure, so every question goes through here.
+fn ask<T: Owned, E>(
+  challenger: T,
+  holder: T,
+  tick: Tick,
+  outranks: readonly fn(T, T, Tick) -> Bool fails E,
+) -> Bool fails E {
+  outranks(challenger, holder, tick)
 }
 
 fn Sweep.payload_at(self, position: Size) -> read T {
@@ -124,6 +149,12 @@ fn Sweep.award(edit self, position: Size) {
   require position < @waiting.size
   claim @is_sound() and @misses_nothing()
   claim @tick == old @tick and @holders.has(@tick)
+  claim every other: Id<T> {
+    @ticks.get(other)
+      == if other == (old @waiting)[position].id { some(@tick) } else { (old @ticks).get(other) }
+  }
+
+  claim if (old self).keeps_tie_order() { @keeps_tie_order() }
 
   id = @waiting.remove(position).id
   @holders[@tick] = id
@@ -131,6 +162,7 @@ fn Sweep.award(edit self, position: Size) {
   followers = @followers.get(id) else return
   for done, (follower, offset) in followers {
     invariant @is_sound() and @skips_only_taken_ticks()
+    invariant if (old self).keeps_tie_order() { @keeps_tie_order() }
     invariant every other: Id<T> {
       @accounts_for(other) or any later in followers[done..] { later.0 == other }
     }

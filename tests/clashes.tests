@@ -77,6 +77,32 @@ test "ranks that go round in a circle still give each command a tick" {
   expect placements(timeline) == "scissors@0 paper@1 rock@2"
 }
 
+port Rules {
+  outranks(challenger: Str, holder: Str, tick: Int) readonly -> Bool
+}
+
+type NobodyOutranks {}
+
+NobodyOutranks is Rules {
+  fn outranks(self, _challenger: Str, _holder: Str, _tick: Int) -> Bool { false }
+}
+
+test "the lookup is only asked about commands that could both take the tick"
+    with Rules = NobodyOutranks {} {
+  var queue = Queue<Job>.new(0)
+  first = queue.insert(job("first"), :at(10), slack: 9)
+  _ = queue.insert(job("rigid"), :at(10))
+  _ = queue.insert(job("flexible"), :at(10), slack: 9)
+  _ = queue.insert(job("follower"), :after(first, 0), slack: 9)
+  _ = queue.insert(job("on time"), :at(11), slack: 9)
+  _ = queue.insert(job("later"), :at(20))
+  timeline = queue.resolve((a, b, tick) => Rules.outranks(a.name, b.name, tick))
+  expect placements(timeline) == "first@10 on time@11 flexible@12 follower@13 later@20"
+  expect Rules.outranks.calls.map(
+    call => "{call.args.challenger}/{call.args.holder}@{call.args.tick}"
+  ) == ["rigid/first@10", "flexible/first@10", "follower/flexible@12"]
+}
+
 data NoRule {}
 
 test "a lookup's failure reaches the caller" {

@@ -99,22 +99,28 @@ fn wanted_tick(row: Row, ticks: [Int?]) -> Int? {
   (try ticks[anchor]) + row.time
 }
 
+// Returns those who compete for a tick, in the order that settles a tie, given the earlier ticks.
+fn entrants(rows: [Row], ticks: [Int?], tick: Int) -> List<Int> {
+  var able = List<(Int, Int)>()
+  for number, row in rows {
+    wanted = wanted_tick(row, ticks) else continue
+    if ticks[number] is none and wanted <= tick <= wanted + row.slack {
+      able.push((wanted, number))
+    }
+  }
+
+  if able.any(((wanted, _)) => wanted == tick) { able.retain(((wanted, _)) => wanted == tick) }
+  able.sort()
+  able.map(((_, number)) => number)
+}
+
 // Returns each row's tick, if it gets one.
 fn model_ticks(rows: [Row], outranks: fn(Int, Int, Int) -> Bool) -> List<Int?> {
   var ticks = List<Int?>.filled(rows.size, none)
   for tick in 0..=rows.sum(row => row.time + row.slack) {
-    var able = List<(Int, Int)>()
-    for number, row in rows {
-      wanted = wanted_tick(row, ticks) else continue
-      if ticks[number] is none and wanted <= tick <= wanted + row.slack {
-        able.push((wanted, number))
-      }
-    }
-
-    if able.any(((wanted, _)) => wanted == tick) { able.retain(((wanted, _)) => wanted == tick) }
-    able.sort()
-    var best = able.first()?.1 else continue
-    for (_, number) in able[1..] {
+    numbers = entrants(rows, ticks, tick)
+    var best = numbers.first() else continue
+    for number in numbers[1..] {
       if outranks(number, best, tick) { best = number }
     }
 
@@ -167,6 +173,17 @@ fn Both.expect_same_timelines(self, seed: u64) {
   timeline = @queue.resolve((a, b, tick) => erratic(seed, a, b, tick))
   expect timeline == @model_timeline((a, b, tick) => erratic(seed, a, b, tick))
   expect timeline == @queue.resolve((a, b, tick) => erratic(seed, a, b, tick))
+  @expect_only_fair_questions(seed)
+}
+
+fn Both.expect_only_fair_questions(self, seed: u64) {
+  ticks = model_ticks(@rows, (a, b, tick) => erratic(seed, a, b, tick))
+  _ = @queue.resolve((a, b, tick) => {
+    earlier = ticks.map(placed => if placed is some(at) and at < tick { placed } else { none })
+    rivals = entrants(@rows, earlier, tick)
+    expect a != b and rivals.has(a) and rivals.has(b)
+    erratic(seed, a, b, tick)
+  })
 }
 
 test "after each edit, the queue resolves as the model does" (steps: List<Step>, seed: u64) {

@@ -1,0 +1,118 @@
+// Why the sweep holds each contest as contest.stet describes. None of this is compiled.
+
+part of cmdqueue
+
+spec fn Sweep.contest(self, tick: Tick) -> Contest<T> {
+  Contest { queue: @queue, ticks: SpecMap.of(@ticks), tick }
+}
+
+// Nobody who could take this tick is still in `upcoming`.
+spec fn Sweep.has_called_up_all(self) -> Bool {
+  every contender in @upcoming.items() { contender.wanted > @tick }
+}
+
+// True if `waiting` has each command that could take this tick, in the order that settles ties.
+spec fn Sweep.lists_the_bids(self) -> Bool {
+  contest = @contest(@tick)
+  (every contender in @waiting { contest.bid(contender.id) == contender.wanted })
+    and (every contender in @waiting { contender.wanted <= @tick })
+    and (every id: Id<T> {
+      contest.bid(id) is none or any contender in @waiting { contender.id == id }
+    })
+    and @keeps_tie_order()
+}
+
+spec fn Sweep.keeps_tie_order(self) -> Bool {
+  (every contender in @upcoming.items() { contender.has_sequence_from(@queue) })
+    and (every contender in @waiting { contender.has_sequence_from(@queue) })
+    and every j in 0..@waiting.size {
+      every i in 0..j { is_ahead(@waiting[i], @waiting[j]) }
+    }
+}
+
+spec fn Contender.has_sequence_from(self, queue: Queue<T>) -> Bool {
+  queue.commands.get(@id) is some(command) and command.sequence == @sequence
+}
+
+proof fn waiting_has_the_bids<T: Owned>(sweep: Sweep<T>) {
+  require sweep.is_sound() and sweep.misses_nothing() and sweep.is_at_contest()
+  require sweep.has_called_up_all() and sweep.keeps_tie_order()
+  claim sweep.lists_the_bids()
+}
+
+proof fn entrants_are_at_the_end<T: Owned>(sweep: Sweep<T>, first: Size) {
+  require sweep.lists_the_bids()
+  require first == (sweep.waiting.find_where(contender => contender.wanted == sweep.tick) else 0)
+  claim every position, contender in sweep.waiting {
+    sweep.contest(sweep.tick).is_entrant(contender.id) == (position >= first)
+  }
+}
+
+proof fn entrants_are_rivals<T: Owned>(contest: Contest<T>, a: Id<T>, b: Id<T>) {
+  require a != b and contest.is_entrant(a) and contest.is_entrant(b)
+  claim contest.queue.get(a) is some(challenger)
+    and contest.queue.get(b) is some(holder)
+    and contest.are_rivals(challenger.payload, holder.payload)
+}
+
+spec fn Contest.has_same_past(self, other: Contest<T>) -> Bool {
+  identical(@queue, other.queue)
+    and @tick == other.tick
+    and every id: Id<T> { @earlier_tick(id) == other.earlier_tick(id) }
+}
+
+proof fn only_the_past_matters<T: Owned>(a: Contest<T>, b: Contest<T>) {
+  require a.has_same_past(b)
+  claim every id: Id<T> { a.bid(id) == b.bid(id) }
+  claim every id: Id<T> { a.is_entrant(id) == b.is_entrant(id) }
+}
+
+// Each question so far was about rivals for a tick that's no later than `last`.
+spec fn asked_only_about_rivals<T: Owned>(
+  queue: Queue<T>,
+  ticks: SpecMap<Id<T>, Tick>,
+  last: Tick,
+) -> Bool {
+  every ask<T>(challenger, holder, tick, _) returned _ {
+    tick <= last and Contest { queue, ticks, tick }.are_rivals(challenger, holder)
+  }
+}
+
+proof fn rivals_stay_rivals<T: Owned>(
+  queue: Queue<T>,
+  before: SpecMap<Id<T>, Tick>,
+  after: SpecMap<Id<T>, Tick>,
+  last: Tick,
+) {
+  require agree_before(before, after, last)
+  claim every tick: Tick {
+    every challenger: T {
+      every holder: T {
+        if tick <= last and Contest { queue, ticks: before, tick }.are_rivals(challenger, holder) {
+          Contest { queue, ticks: after, tick }.are_rivals(challenger, holder)
+        }
+      }
+    }
+  } by {
+    if tick <= last {
+      only_the_past_matters(
+        Contest { queue, ticks: before, tick },
+        Contest { queue, ticks: after, tick },
+      )
+    }
+  }
+}
+
+spec fn agree_before<T: Owned>(
+  a: SpecMap<Id<T>, Tick>,
+  b: SpecMap<Id<T>, Tick>,
+  last: Tick,
+) -> Bool {
+  (every id, tick in a { tick >= last or b.get(id) == tick })
+    and every id, tick in b { tick >= last or a.get(id) == tick }
+}
+
+proof fn timeline_has_the_ticks<T: Owned>(sweep: Sweep<T>, timeline: Timeline<T>) {
+  require sweep.maps_agree() and sweep.is_listed_by(timeline.placed)
+  claim every id: Id<T> { ticks_of(timeline.placed).get(id) == sweep.ticks.get(id) }
+}
