@@ -70,6 +70,13 @@ pub fn Queue.resolve<T: Owned + Copy, E>(
   // The bumped commands are in the order in which they were inserted.
   claim if succeeds { @is_in_order(result.bumped) }
 
+  // The lookup's answers decide who gets each tick.
+  claim if succeeds {
+    every answers: Answers<T> {
+      if were_given(answers) { are_all_won(self, ticks_of(result.placed), answers) }
+    }
+  }
+
   // The lookup is only asked about two commands that could both take the tick in question.
   claim if succeeds {
     every ask<T>(challenger, holder, tick, _) returned _ {
@@ -79,16 +86,22 @@ pub fn Queue.resolve<T: Owned + Copy, E>(
 
   var sweep = Sweep.start(self)
   while sweep.find_next_contest() {
-    // The claims above follow from this, whichever command wins each contest.
+    // The claims about slots and reasons follow from this, whichever command wins each contest.
     invariant sweep.is_sound() and sweep.misses_nothing() and sweep.keeps_tie_order()
     invariant asked_only_about_rivals(self, SpecMap.of(sweep.ticks), sweep.tick)
+    invariant every answers: Answers<T> {
+      if were_given(answers) { are_all_won(self, SpecMap.of(sweep.ticks), answers) }
+    }
+
     decreases Int.max_value() - sweep.tick + Int(not sweep.holders.has(sweep.tick))
 
     spec before = SpecMap.of(sweep.ticks)
     proof waiting_has_the_bids(sweep)
     winner = sweep.winner(outranks)
     prove asked_only_about_rivals(self, before, sweep.tick)
+    spec id = sweep.waiting[winner].id
     sweep.award(winner)
+    proof award_adds_a_win(self, before, SpecMap.of(sweep.ticks), id, sweep.tick)
     proof rivals_stay_rivals(self, before, SpecMap.of(sweep.ticks), sweep.tick)
   }
 
@@ -97,6 +110,7 @@ pub fn Queue.resolve<T: Owned + Copy, E>(
   proof reasons_are_true(sweep, timeline)
   proof timeline_has_the_ticks(sweep, timeline)
   proof rivals_stay_rivals(self, SpecMap.of(sweep.ticks), ticks_of(timeline.placed), sweep.tick)
+  proof same_ticks_same_wins(self, SpecMap.of(sweep.ticks), ticks_of(timeline.placed))
   timeline
 }
 

@@ -36,7 +36,7 @@ type Sweep<T: Owned> {
 
 fn Sweep.start(queue: Queue<T>) -> Sweep<T> {
   claim identical(result.queue, queue) and result.is_sound() and result.misses_nothing()
-  claim result.keeps_tie_order()
+  claim result.keeps_tie_order() and result.ticks.is_empty()
 
   var sweep = Sweep<T> { queue, tick: queue.horizon }
   ids = queue.commands.ids()
@@ -106,6 +106,12 @@ fn Sweep.winner<T: Owned, E>(self, outranks: readonly fn(T, T, Tick) -> Bool fai
   require not @waiting.is_empty()
   proved require @lists_the_bids()
   claim if succeeds { result < @waiting.size }
+  claim if succeeds {
+    every answers: Answers<T> {
+      if were_given(answers) { @contest(@tick).is_won_by(@waiting[result].id, answers) }
+    }
+  }
+
   claim before ask<T>(challenger, holder, tick, _) {
     tick == @tick and @contest(tick).are_rivals(challenger, holder)
   }
@@ -118,12 +124,22 @@ fn Sweep.winner<T: Owned, E>(self, outranks: readonly fn(T, T, Tick) -> Bool fai
   // those that lost an earlier one.
   first = @waiting.find_where(contender => contender.wanted == @tick) else 0
   proof entrants_are_at_the_end(self, first)
+  spec lineup = @waiting[first..].map(contender => contender.id)
+  proof the_end_is_the_lineup(self, first, lineup)
   var holder = first
   for challenger in first + 1..@waiting.size {
+    invariant first <= holder < challenger
+    invariant every answers: Answers<T> {
+      if were_given(answers) {
+        @waiting[holder].id == @contest(@tick).best_of(lineup, challenger - first, answers)
+      }
+    }
+
     proof entrants_are_rivals(@contest(@tick), @waiting[challenger].id, @waiting[holder].id)
     if ask(@payload_at(challenger), @payload_at(holder), @tick, outranks) { holder = challenger }
   }
 
+  proof best_of_lineup_wins(@contest(@tick), lineup)
   holder
 }
 

@@ -48,6 +48,23 @@ proof fn entrants_are_at_the_end<T: Owned>(sweep: Sweep<T>, first: Size) {
   }
 }
 
+proof fn the_end_is_the_lineup<T: Owned>(sweep: Sweep<T>, first: Size, lineup: [Id<T>]) {
+  require sweep.lists_the_bids() and first < sweep.waiting.size
+  require every position, contender in sweep.waiting {
+    sweep.contest(sweep.tick).is_entrant(contender.id) == (position >= first)
+  }
+
+  require lineup == sweep.waiting[first..].map(contender => contender.id)
+  claim sweep.contest(sweep.tick).is_lineup(lineup)
+}
+
+proof fn best_of_lineup_wins<T: Owned>(contest: Contest<T>, lineup: List<Id<T>>) {
+  require contest.is_lineup(lineup) and 0 < lineup.size <= 1 << 48
+  claim every answers: Answers<T> {
+    contest.is_won_by(contest.best_of(lineup, lineup.size, answers), answers)
+  }
+}
+
 proof fn entrants_are_rivals<T: Owned>(contest: Contest<T>, a: Id<T>, b: Id<T>) {
   require a != b and contest.is_entrant(a) and contest.is_entrant(b)
   claim contest.queue.get(a) is some(challenger)
@@ -112,7 +129,119 @@ spec fn agree_before<T: Owned>(
     and every id, tick in b { tick >= last or a.get(id) == tick }
 }
 
+proof fn same_past_same_best<T: Owned>(
+  a: Contest<T>,
+  b: Contest<T>,
+  lineup: [Id<T>],
+  count: Int,
+  answers: Answers<T>,
+) {
+  require a.has_same_past(b) and 0 < count <= lineup.size
+  claim a.best_of(lineup, count, answers) == b.best_of(lineup, count, answers)
+
+  if count > 1 { same_past_same_best(a, b, lineup, count - 1, answers) }
+}
+
+proof fn same_past_same_winner<T: Owned>(
+  a: Contest<T>,
+  b: Contest<T>,
+  winner: Id<T>,
+  answers: Answers<T>,
+) {
+  require a.has_same_past(b)
+  claim if a.is_won_by(winner, answers) { b.is_won_by(winner, answers) }
+
+  only_the_past_matters(a, b)
+  prove every lineup: List<Id<T>> {
+    if a.is_lineup(lineup) and not lineup.is_empty() {
+      b.is_lineup(lineup)
+        and a.best_of(lineup, lineup.size, answers) == b.best_of(lineup, lineup.size, answers)
+    }
+  } by {
+    same_past_same_best(a, b, lineup, lineup.size, answers)
+  }
+}
+
+proof fn wins_stand<T: Owned>(
+  queue: Queue<T>,
+  before: SpecMap<Id<T>, Tick>,
+  after: SpecMap<Id<T>, Tick>,
+  last: Tick,
+) {
+  require agree_before(before, after, last)
+  claim every answers: Answers<T> {
+    every id: Id<T> {
+      every tick: Tick {
+        if tick <= last and Contest { queue, ticks: before, tick }.is_won_by(id, answers) {
+          Contest { queue, ticks: after, tick }.is_won_by(id, answers)
+        }
+      }
+    }
+  } by {
+    if tick <= last {
+      same_past_same_winner(
+        Contest { queue, ticks: before, tick },
+        Contest { queue, ticks: after, tick },
+        id,
+        answers,
+      )
+    }
+  }
+}
+
+proof fn award_adds_a_win<T: Owned>(
+  queue: Queue<T>,
+  before: SpecMap<Id<T>, Tick>,
+  after: SpecMap<Id<T>, Tick>,
+  winner: Id<T>,
+  tick: Tick,
+) {
+  require not before.has(winner) and every _, earlier in before { earlier <= tick }
+  require every id: Id<T> {
+    after.get(id) == if id == winner { some(tick) } else { before.get(id) }
+  }
+
+  claim agree_before(before, after, tick)
+  claim every answers: Answers<T> {
+    if are_all_won(queue, before, answers)
+        and Contest { queue, ticks: before, tick }.is_won_by(winner, answers) {
+      are_all_won(queue, after, answers)
+    }
+  }
+
+  wins_stand(queue, before, after, tick)
+}
+
+proof fn same_ticks_same_wins<T: Owned>(
+  queue: Queue<T>,
+  a: SpecMap<Id<T>, Tick>,
+  b: SpecMap<Id<T>, Tick>,
+) {
+  require every id: Id<T> { a.get(id) == b.get(id) }
+  claim every answers: Answers<T> {
+    if are_all_won(queue, a, answers) { are_all_won(queue, b, answers) }
+  }
+
+  wins_stand(queue, a, b, Int.max_value())
+}
+
 proof fn timeline_has_the_ticks<T: Owned>(sweep: Sweep<T>, timeline: Timeline<T>) {
   require sweep.maps_agree() and sweep.is_listed_by(timeline.placed)
   claim every id: Id<T> { ticks_of(timeline.placed).get(id) == sweep.ticks.get(id) }
+}
+
+proof fn best_beats_the_rest<T: Owned>(
+  contest: Contest<T>,
+  lineup: [Id<T>],
+  count: Int,
+  answers: Answers<T>,
+) {
+  require contest.is_lineup(lineup) and contest.is_ranked_by(answers) and 0 < count <= lineup.size
+
+  spec best = contest.best_of(lineup, count, answers)
+
+  claim any i in 0..count { lineup[i] == best }
+  claim every i in 0..count { lineup[i] == best or contest.beats(best, lineup[i], answers) }
+
+  if count > 1 { best_beats_the_rest(contest, lineup, count - 1, answers) }
 }
