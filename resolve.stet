@@ -72,6 +72,10 @@ pub fn Queue.resolve<T: Owned + Copy, E>(
 
   // The lookup's answers decide who gets each tick.
   claim if succeeds {
+    every placed in result.placed { ticks_of(result.placed).get(placed.id) == placed.tick }
+  }
+
+  claim if succeeds {
     every answers: Answers<T> {
       if were_given(answers) { are_all_won(self, ticks_of(result.placed), answers) }
     }
