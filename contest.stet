@@ -109,6 +109,7 @@ pub spec fn Contest.wins_tie(self, a: Id<T>, b: Id<T>) -> Bool {
 // The best of the first `count` in the lineup.
 pub spec fn Contest.best_of(self, lineup: [Id<T>], count: Int, answers: Answers<T>) -> Id<T> {
   require 0 < count <= lineup.size
+  claim lineup.has(result)
 
   challenger = lineup[count - 1]
   if count == 1 { return challenger }
@@ -168,4 +169,18 @@ pub spec fn are_all_won<T: Owned>(
   answers: Answers<T>,
 ) -> Bool {
   every id, tick in ticks { Contest { queue, ticks, tick }.is_won_by(id, answers) }
+}
+
+// True if no tick is left empty that some command could have taken.
+pub spec fn wastes_no_tick<T: Owned>(queue: Queue<T>, ticks: SpecMap<Id<T>, Tick>) -> Bool {
+  every tick: Tick {
+    every id: Id<T> {
+      contest = Contest { queue, ticks, tick }
+      contest.bid(id) is none or contest.is_awarded()
+    }
+  }
+}
+
+pub spec fn Contest.is_awarded(self) -> Bool {
+  any _, tick in @ticks { tick == @tick }
 }

@@ -1,9 +1,12 @@
 // This file is only here for its proofs. A generic function is proved for the types and functions
 // that it's given, so this gives `resolve` lookups about which as little as possible is known.
 
-part proofs/ranks
+part proofs/ranks, proofs/repeats
 
-import ./cmdqueue { Answers, Id, Question, Queue, Tick, Timeline, highest_rank_wins, were_given }
+import ./cmdqueue {
+  Answers, Contest, Id, Question, Queue, Tick, Timeline, Tag, Reason, are_all_won,
+  highest_rank_wins, ticks_of, wastes_no_tick, were_given,
+}
 
 // It may answer anything, change its mind between two calls, or fail.
 pub port MissionRules {
@@ -70,4 +73,85 @@ pub spec fn respects_ranks(queue: Queue<Int>, timeline: Timeline<Int>) -> Bool {
 
 fn ranks_higher(challenger: Int, holder: Int, tick: Tick) -> Bool {
   Ranks.of(challenger, tick) > Ranks.of(holder, tick)
+}
+
+// Two queues that hold the same commands give the same timeline and the same report, whatever edits
+// led to each, if the lookup gives the same answer whenever it's asked the same question.
+pub fn resolve_both(a: Queue<Text>, b: Queue<Text>) -> (Timeline<Text>, Timeline<Text>) {
+  claim if succeeds {
+    every pairs: SpecMap<Id<Text>, Id<Text>> {
+      every answers: Answers<Text> {
+        twins = Twins { a, b, pairs }
+        if twins.hold_the_same() and were_given(answers) { twins.are_alike(result.0, result.1) }
+      }
+    }
+  }
+
+  first = a.resolve((challenger, holder, tick) => MissionRules.outranks(challenger, holder, tick))
+  second = b.resolve((challenger, holder, tick) => MissionRules.outranks(challenger, holder, tick))
+  proof resolutions_are_alike(a, b, first, second)
+  (first, second)
+}
+
+// Pairs each command of one queue with its twin in another. Twins can have different ids, since an
+// id depends on what was inserted and deleted before.
+pub spec data Twins { a: Queue<Text>, b: Queue<Text>, pairs: SpecMap<Id<Text>, Id<Text>> }
+
+pub spec fn Twins.of(self, x: Id<Text>) -> Id<Text> { @pairs.get(x) else x }
+
+pub spec fn Twins.are(self, x: Id<Text>, y: Id<Text>) -> Bool {
+  @a.get(x) is not none and @of(x) == y
+}
+
+// True if the queues hold the same commands, in the same order of inserts.
+pub spec fn Twins.hold_the_same(self) -> Bool {
+  (every x: Id<Text> {
+    if @a.get(x) is some(command) {
+      @b.get(@of(x)) is some(twin)
+        and command.payload == twin.payload
+        and command.slack == twin.slack
+        and @are_same_tag(command.tag, twin.tag)
+    }
+  })
+    and (every y: Id<Text> {
+      @b.get(y) is none or any x: Id<Text> { @are(x, y) }
+    })
+    and every x: Id<Text> {
+      every later: Id<Text> {
+        if @a.is_older(x, later) { @b.is_older(@of(x), @of(later)) }
+      }
+    }
+}
+
+pub spec fn Twins.are_same_tag(self, tag: Tag<Text>, twin: Tag<Text>) -> Bool {
+  match tag {
+    :at(_) => twin == tag
+    :after(x, offset) => twin is :after(y, same)
+      and same == offset
+      and (@are(x, y) or (@a.get(x) is none and @b.get(y) is none))
+  }
+}
+
+pub spec fn Twins.are_alike(self, first: Timeline<Text>, second: Timeline<Text>) -> Bool {
+  opaque
+  first.placed.size == second.placed.size
+    and (every i, placed in first.placed {
+      twin = second.placed[i]
+      @are(placed.id, twin.id) and placed.payload == twin.payload and placed.tick == twin.tick
+    })
+    and first.bumped.size == second.bumped.size
+    and every i, bumped in first.bumped {
+      twin = second.bumped[i]
+      @are(bumped.id, twin.id)
+        and bumped.payload == twin.payload
+        and @are_same_reason(bumped.reason, twin.reason)
+    }
+}
+
+pub spec fn Twins.are_same_reason(self, reason: Reason<Text>, twin: Reason<Text>) -> Bool {
+  match reason {
+    :no_free_tick(tick, x) => twin is :no_free_tick(same, y) and same == tick and @are(x, y)
+    :anchor_bumped(x) => twin is :anchor_bumped(y) and @are(x, y)
+    :anchor_deleted | :past_end_of_clock => twin == reason
+  }
 }

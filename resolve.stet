@@ -81,6 +81,8 @@ pub fn Queue.resolve<T: Owned + Copy, E>(
     }
   }
 
+  claim if succeeds { wastes_no_tick(self, ticks_of(result.placed)) }
+
   // The lookup is only asked about two commands that could both take the tick in question.
   claim if succeeds {
     every ask<T>(challenger, holder, tick, _) returned _ {
@@ -114,6 +116,7 @@ pub fn Queue.resolve<T: Owned + Copy, E>(
   proof reasons_are_true(sweep, timeline)
   proof timeline_has_the_ticks(sweep, timeline)
   proof rivals_stay_rivals(self, SpecMap.of(sweep.ticks), ticks_of(timeline.placed), sweep.tick)
+  proof finished_sweep_wastes_no_tick(sweep, ticks_of(timeline.placed))
   proof same_ticks_same_wins(self, SpecMap.of(sweep.ticks), ticks_of(timeline.placed))
   timeline
 }

@@ -225,6 +225,18 @@ proof fn same_ticks_same_wins<T: Owned>(
   wins_stand(queue, a, b, Int.max_value())
 }
 
+proof fn finished_sweep_wastes_no_tick<T: Owned>(sweep: Sweep<T>, ticks: SpecMap<Id<T>, Tick>) {
+  require sweep.maps_agree() and sweep.placements_are_sound() and sweep.is_finished()
+  require every id: Id<T> { ticks.get(id) == sweep.ticks.get(id) }
+  claim wastes_no_tick(sweep.queue, ticks)
+
+  prove every tick: Tick {
+    every id: Id<T> {
+      Contest { queue: sweep.queue, ticks, tick }.bid(id) is none or sweep.holders.has(tick)
+    }
+  }
+}
+
 proof fn timeline_has_the_ticks<T: Owned>(sweep: Sweep<T>, timeline: Timeline<T>) {
   require sweep.maps_agree() and sweep.is_listed_by(timeline.placed)
   claim every id: Id<T> { ticks_of(timeline.placed).get(id) == sweep.ticks.get(id) }

@@ -174,6 +174,7 @@ fn Both.expect_same_timelines(self, seed: u64) {
   expect timeline == @model_timeline((a, b, tick) => erratic(seed, a, b, tick))
   expect timeline == @queue.resolve((a, b, tick) => erratic(seed, a, b, tick))
   @expect_only_fair_questions(seed)
+  @expect_same_after_other_edits(seed)
 }
 
 fn Both.expect_only_fair_questions(self, seed: u64) {
@@ -184,6 +185,59 @@ fn Both.expect_only_fair_questions(self, seed: u64) {
     expect a != b and rivals.has(a) and rivals.has(b)
     erratic(seed, a, b, tick)
   })
+}
+
+// Builds a queue with the same commands by other edits, among decoys that come and go. So its ids
+// differ, as does the order in which it stores the commands.
+fn Both.rebuilt(self, seed: u64) -> Both {
+  var twin = Both { rows: @rows }, decoys = List<Id<Int>>(), rng = random.new(seed)
+  for number in 0..@rows.size {
+    for _ in 0..rng.below(3) { decoys.push(twin.queue.insert(-1, :at(horizon))) }
+    if not decoys.is_empty() { _ = twin.queue.delete(decoys.remove(rng.below(decoys.size))) }
+    twin.ids.push(twin.queue.insert(number, :at(horizon)))
+  }
+
+  var numbers = List.filled_by(@rows.size, number => number)
+  rng.shuffle(edit numbers)
+  for number in numbers {
+    row = @rows[number]
+    id = twin.ids[number]
+    if row.is_deleted {
+      decoys.push(id)
+      continue
+    }
+
+    twin.queue.move(
+      id,
+      if row.anchor is some(anchor) { :after(twin.ids[anchor], row.time) } else { :at(row.time) },
+    )
+    twin.queue.set_slack(id, row.slack)
+  }
+
+  rng.shuffle(edit decoys)
+  for id in decoys { _ = twin.queue.delete(id) }
+  twin
+}
+
+// Lists a timeline with each id replaced by its command's number.
+fn Both.without_ids(self, timeline: Timeline<Int>) -> List<Text> {
+  timeline.placed.map(placed => "{@number(placed.id)} is {placed.payload}, at {placed.tick}")
+    + timeline.bumped.map(
+      bumped => "{@number(bumped.id)} is {bumped.payload}, " + match bumped.reason {
+        :no_free_tick(tick, holder) => "and lost {tick} to {@number(holder)}"
+        :anchor_bumped(anchor) => "and hangs off {@number(anchor)}"
+        :anchor_deleted => "and has no anchor"
+        :past_end_of_clock => "and is too late"
+      }
+    )
+}
+
+fn Both.number(self, id: Id<Int>) -> Int { @ids.find(id) else panic("an id of another queue") }
+
+fn Both.expect_same_after_other_edits(self, seed: u64) {
+  twin = @rebuilt(seed)
+  expect @without_ids(@queue.resolve((a, b, tick) => erratic(seed, a, b, tick)))
+    == twin.without_ids(twin.queue.resolve((a, b, tick) => erratic(seed, a, b, tick)))
 }
 
 test "after each edit, the queue resolves as the model does" (steps: List<Step>, seed: u64) {
