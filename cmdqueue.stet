@@ -102,6 +102,7 @@ pub fn Queue.ids(self) -> List<Id<T>> {
 pub fn Queue.insert(edit self, take payload: T, tag: Tag<T>, slack: Ticks = 0) -> Id<T>
     fails Refusal {
   claim succeeds == (old self).accepts(tag)
+  claim if fails refusal { is_refusal_of(tag, refusal, @horizon) }
   claim if succeeds {
     (old self).get(result) is none
       and @holds(result, old payload, tag, slack)
@@ -142,6 +143,12 @@ pub fn Queue.move(edit self, id: Id<T>, tag: Tag<T>) fails Refusal {
     }
   }
 
+  claim if (old self).get(id) is none {
+    fails :unknown_command
+  } else if not (old self).accepts(tag) {
+    fails refusal and is_refusal_of(tag, refusal, @horizon)
+  }
+
   claim @keeps_order_of(old self)
   claim never panics except [Queue.panic_at_loop]
 
@@ -156,7 +163,7 @@ pub fn Queue.set_slack(edit self, id: Id<T>, slack: Ticks) fails Refusal {
   claim if (old self).get(id) is some(was) {
     succeeds and @holds(id, was.payload, was.tag, slack) and @differs_only_in(id, old self)
   } else {
-    fails and identical(self, old self)
+    fails :unknown_command and identical(self, old self)
   }
 
   claim @keeps_order_of(old self)
@@ -175,7 +182,7 @@ pub fn Queue.delete(edit self, id: Id<T>) -> T fails Refusal {
       and @get(id) is none
       and @differs_only_in(id, old self)
   } else {
-    fails and identical(self, old self)
+    fails :unknown_command and identical(self, old self)
   }
 
   command = @commands.remove(id) else fail :unknown_command
@@ -232,6 +239,13 @@ pub spec fn Queue.accepts(self, tag: Tag<T>) -> Bool {
   match tag {
     :at(tick) => tick >= @horizon
     :after(anchor, _) => @get(anchor) is not none
+  }
+}
+
+pub spec fn is_refusal_of<T: Owned>(tag: Tag<T>, refusal: Refusal, horizon: Tick) -> Bool {
+  match tag {
+    :at(tick) => refusal == :before_horizon(tick, horizon)
+    :after(_, _) => refusal == :unknown_anchor
   }
 }
 
