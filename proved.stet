@@ -48,6 +48,8 @@ pub fn resolve_by_rank(queue: Queue<Int>) -> Timeline<Int> {
   timeline = queue.resolve((challenger, holder, tick) => ranks_higher(challenger, holder, tick))
   proof {
     answers = answers_up_to(int_max, int_max, int_max)
+
+    // This follows the closure through the sweep's loops, and is much quicker on its own.
     prove every cmdqueue.ask<Int>(challenger, holder, tick, _) returned answer {
       answer == ranks_higher(challenger, holder, tick)
     }

@@ -104,7 +104,6 @@ pub fn Queue.resolve<T: Owned + Copy, E>(
     spec before = SpecMap.of(sweep.ticks)
     proof waiting_has_the_bids(sweep)
     winner = sweep.winner(outranks)
-    prove asked_only_about_rivals(self, before, sweep.tick)
     spec id = sweep.waiting[winner].id
     sweep.award(winner)
     proof award_adds_a_win(self, before, SpecMap.of(sweep.ticks), id, sweep.tick)

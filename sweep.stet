@@ -42,7 +42,6 @@ fn Sweep.start(queue: Queue<T>) -> Sweep<T> {
   ids = queue.commands.ids()
   for done, id in ids {
     invariant sweep.contenders_are_sound() and sweep.lists_only_followers()
-    invariant sweep.skips_only_taken_ticks() and sweep.keeps_tie_order()
     invariant every other in ids[..done] {
       sweep.accounts_for(other) and sweep.lists_as_follower(other)
     }
@@ -139,7 +138,6 @@ fn Sweep.winner<T: Owned, E>(self, outranks: readonly fn(T, T, Tick) -> Bool fai
     if ask(@payload_at(challenger), @payload_at(holder), @tick, outranks) { holder = challenger }
   }
 
-  proof best_of_lineup_wins(@contest(@tick), lineup)
   holder
 }
 

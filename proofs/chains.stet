@@ -37,6 +37,9 @@ proof fn edit_makes_no_loop<T: Owned>(
       if next_link(after, id) is some(anchor) {
         steps_add_up(after, id, 1, steps)
         steps_add_up(before, id, 1, steps)
+
+        // A loop that misses the edited command was there before. One that hits it starts there
+        // too.
         chain_differs_only_after(before, after, edited, id, steps + 1)
         prove every hit in 0..=steps {
           up_chain(after, id, hit) != edited or up_chain(after, id, steps + 1) != id

@@ -44,7 +44,6 @@ proof fn twins_enter_alike(twins: Twins, a: Contest<Text>, b: Contest<Text>) {
   }
 
   twins_bid_alike(twins, a, b)
-  prove a.is_free() == b.is_free()
 }
 
 proof fn twins_line_up_alike(
@@ -270,7 +269,6 @@ proof fn twins_resolve_alike(
   claim twins.are_alike(first, second)
 
   ticks_agree(twins, ticks_of(first.placed), ticks_of(second.placed), answers, int_max + 1)
-  prove have_same_ticks(twins, first, second)
   placements_pair_up(twins, first, second)
   bumps_pair_up(twins, first, second)
   prove every i in 0..first.bumped.size {

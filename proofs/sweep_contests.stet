@@ -58,13 +58,6 @@ proof fn the_end_is_the_lineup<T: Owned>(sweep: Sweep<T>, first: Size, lineup: [
   claim sweep.contest(sweep.tick).is_lineup(lineup)
 }
 
-proof fn best_of_lineup_wins<T: Owned>(contest: Contest<T>, lineup: List<Id<T>>) {
-  require contest.is_lineup(lineup) and 0 < lineup.size <= 1 << 48
-  claim every answers: Answers<T> {
-    contest.is_won_by(contest.best_of(lineup, lineup.size, answers), answers)
-  }
-}
-
 proof fn entrants_are_rivals<T: Owned>(contest: Contest<T>, a: Id<T>, b: Id<T>) {
   require a != b and contest.is_entrant(a) and contest.is_entrant(b)
   claim contest.queue.get(a) is some(challenger)
@@ -129,19 +122,6 @@ spec fn agree_before<T: Owned>(
     and every id, tick in b { tick >= last or a.get(id) == tick }
 }
 
-proof fn same_past_same_best<T: Owned>(
-  a: Contest<T>,
-  b: Contest<T>,
-  lineup: [Id<T>],
-  count: Int,
-  answers: Answers<T>,
-) {
-  require a.has_same_past(b) and 0 < count <= lineup.size
-  claim a.best_of(lineup, count, answers) == b.best_of(lineup, count, answers)
-
-  if count > 1 { same_past_same_best(a, b, lineup, count - 1, answers) }
-}
-
 proof fn same_past_same_winner<T: Owned>(
   a: Contest<T>,
   b: Contest<T>,
@@ -152,14 +132,6 @@ proof fn same_past_same_winner<T: Owned>(
   claim if a.is_won_by(winner, answers) { b.is_won_by(winner, answers) }
 
   only_the_past_matters(a, b)
-  prove every lineup: List<Id<T>> {
-    if a.is_lineup(lineup) and not lineup.is_empty() {
-      b.is_lineup(lineup)
-        and a.best_of(lineup, lineup.size, answers) == b.best_of(lineup, lineup.size, answers)
-    }
-  } by {
-    same_past_same_best(a, b, lineup, lineup.size, answers)
-  }
 }
 
 proof fn wins_stand<T: Owned>(
@@ -229,12 +201,6 @@ proof fn finished_sweep_wastes_no_tick<T: Owned>(sweep: Sweep<T>, ticks: SpecMap
   require sweep.maps_agree() and sweep.placements_are_sound() and sweep.is_finished()
   require every id: Id<T> { ticks.get(id) == sweep.ticks.get(id) }
   claim wastes_no_tick(sweep.queue, ticks)
-
-  prove every tick: Tick {
-    every id: Id<T> {
-      Contest { queue: sweep.queue, ticks, tick }.bid(id) is none or sweep.holders.has(tick)
-    }
-  }
 }
 
 proof fn timeline_has_the_ticks<T: Owned>(sweep: Sweep<T>, timeline: Timeline<T>) {
