@@ -19,7 +19,9 @@
 5. A command is only shifted or bumped past ticks that are taken, and the caller's priority lookup
    decides each clash.
 6. An anchor chain never loops back on itself.
-7. The same queue and the same priority answers give the same timeline.
+7. The same queue and the same priority answers give the same timeline. Two queues are the same if
+   they hold the same commands in the same order of inserts, whatever other edits led to each.
+8. An id never names a second command, even after the first is deleted.
 
 ## Other rules that a user would notice
 - A command can't be given an anchor that has been deleted.

@@ -68,25 +68,54 @@ Of every timeline, whatever the lookup answers, even if it contradicts itself:
 - It's in tick order, no two commands share a tick, and none is before the horizon.
 - An absolute command sits at its tag plus at most its slack. A relative one sits at its anchor's
   resolved tick plus its offset plus at most its slack, so its anchor is in the timeline too.
-- Each queued command is either placed or bumped, just once, with its own payload.
+- Each queued command is either placed or bumped, just once, with its own payload. The bumped ones
+  are listed in the order of their inserts.
 - No command is shifted past an empty tick, and each reason for a bump is true. So a command is only
   bumped for lack of room if every tick from its tag to the end of its slack is taken.
-- `resolve` ends and doesn't panic, as long as the same is true of the lookup.
+- The lookup is only asked about two different commands that both compete for the tick in question,
+  by rules 1 and 2 above.
+- `resolve` ends and doesn't panic, as long as the same is true of the lookup. It fails exactly when
+  the lookup does, and then asks nothing more.
+
+If the lookup gives the same answer whenever it's asked the same question:
+- Its answers decide each tick. Those who compete for it line up in the order of rule 3, each in
+  turn challenges the best so far, and the one that's left gets the tick.
+- So if it compares ranks, even ones that change from tick to tick, rules 1 to 3 hold: of those who
+  compete for a tick, the highest ranked gets it, and a tie goes by rule 3.
+- Two queues that hold the same commands, inserted in the same order, give the same timeline and the
+  same report, apart from their ids. It doesn't matter what else was inserted, moved or deleted.
 
 Of edits:
 - An absolute tag is rejected exactly when it's before the horizon. A move is refused as a loop
-  exactly when the new anchor is the command itself or hangs off it.
+  exactly when the new anchor is in the queue, and is the command itself or hangs off it. Each
+  refusal gives the true reason, and a command that isn't in the queue is always `:unknown_command`.
 - An edit changes just the command that it names, as asked, and a refused one changes nothing.
+- `ids()` lists each command once, in the order of inserts. A new command comes last, and no edit
+  reorders the others.
+- No series of edits leaves an anchor loop, and `move` doesn't panic, provided that `insert` never
+  returns an id that it has returned before. That proviso is only tested (below).
 
-The proofs are checked for payloads of Int (edits) and Text (`resolve`), and rely on the claims of
-Stet's standard library.
+### Where the proofs stop
+
+- They're checked for payloads of Int (edits, and ranks) and Text (the rest of `resolve`), and rely
+  on the claims of Stet's standard library. The lookups that they cover are in proved.stet.
+- Who competes for a tick is defined in contest.stet. That follows our reading of "free tick", which
+  is an open question in NOTES.md.
+- `insert` counts its calls, and would panic after 2^63 of them.
+
+`stet prove` lists some invariants and steps as "Not proved, since this program doesn't build their
+code". They're in generic functions, which are only built for a given payload type. proved.stet
+gives them one, and `stet prove proved.stet` proves them all and doesn't print that line.
 
 ## What's only tested
 
-These are compared with a slow model, on generated edits and lookups:
-- Who wins each clash, by rules 1 to 3 above.
-- That the same queue and the same answers give the same timeline.
-- That no series of edits leaves a loop in the queue. A move that ran into one would panic.
+- That an id is never given out twice. Stet's IdMap promises that, but has no claim that a proof
+  could use. If it did happen, a new command could inherit a deleted one's followers and close a
+  loop, and a move that ran into that loop would panic.
+- The wording of a refusal, the demo, and the example above.
+
+Generated edits and lookups are also compared with a slow model, which shares nothing with the
+claims, and with a queue that reaches the same commands by other edits.
 
 ## Speed
 
