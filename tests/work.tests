@@ -1,7 +1,7 @@
 // Checks that a load whose clashes take few questions is resolved with little work. A test counts
 // CPU time in steps, so the machine's speed doesn't matter.
 
-import cmdqueue { Queue, Timeline }
+import cmdqueue { Queue, Tag, Timeline }
 import tasks
 
 const size = 3_000
@@ -38,4 +38,41 @@ test "followers at an offset of 0 can join a crowd that was inserted after them"
   timeline = resolve_promptly(queue)
   expect timeline.placed.map(placed => placed.id) == [anchor, followers[0]]
   expect timeline.bumped.size == 2 * size - 1
+}
+
+// A crowd is tagged for the first tick of a run, or else spread over all of its ticks.
+data Crowd { link: Link, is_spread: Bool, patience: Patience, rank: Rank }
+
+// The last of these hangs off the run's own command for that tick, at an offset of 0.
+type Link = absolute | after_the_first | alongside
+type Patience = rigid | one_tick | past_the_run
+type Rank = Int where 0 <= it <= 2
+
+// Each tick of the run has a command tagged for it, and no slack reaches more than one tick past
+// it. So whatever the crowds, each command competes for at most two ticks.
+test "work grows with the questions, and not with how many commands wait" (crowds: [Crowd; 2]) {
+  var queue = Queue<Int>.new(0)
+  run = List.filled_by(size, tick => queue.insert(1, :at(tick)))
+  for crowd in crowds {
+    for member in 0..size {
+      tick = if crowd.is_spread { member } else { 0 }
+      tag: Tag<Int> = match crowd.link {
+        :absolute => :at(tick)
+        :after_the_first => :after(run[0], tick)
+        :alongside => :after(run[tick], 0)
+      }
+
+      slack = match crowd.patience {
+        :rigid => 0
+        :one_tick => 1
+        :past_the_run => size - tick
+      }
+
+      _ = queue.insert(crowd.rank, tag, slack)
+    }
+  }
+
+  timeline = resolve_promptly(queue)
+  expect timeline.placed[..size].map(placed => placed.tick) == List.filled_by(size, tick => tick)
+  expect timeline.placed.size + timeline.bumped.size == 3 * size
 }
