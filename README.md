@@ -112,6 +112,7 @@ gives them one, and `stet prove proved.stet` proves them all and doesn't print t
 - That an id is never given out twice. Stet's IdMap promises that, but has no claim that a proof
   could use. If it did happen, a new command could inherit a deleted one's followers and close a
   loop, and a move that ran into that loop would panic.
+- How long `resolve` takes.
 - The wording of a refusal, the demo, and the example above.
 
 Generated edits and lookups are also compared with a slow model, which shares nothing with the
@@ -120,7 +121,11 @@ claims, and with a queue that reaches the same commands by other edits.
 ## Speed
 
 In an optimized build, a busy load of a million commands resolves in under 2 s
-(bench/large_loads.stet). Each tick is contested among all who are waiting for it, so n commands on
-one tick, with slack for them all, take n²/2 lookups. That's 0.3 s for 10,000, and 40 s for 100,000.
-A move walks its new anchor's chain. In a development build, inserts slow down as the queue grows,
-to about a second in all for 40,000.
+(bench/large_loads.stet). Beyond that, the time goes with the number of lookups. Each free tick is
+contested among all the losers who are waiting for one, so n commands on one tick, with slack for
+them all, take n²/2 lookups. That's 0.3 s for 10,000, and 30 s for 100,000. Waiting through ticks
+that aren't free costs nothing.
+
+A move walks its new anchor's chain, so linking 50,000 commands into one chain by moves takes 8 s.
+In a development build, inserts and deletes slow down as the queue grows, to about a second in all
+for 40,000 of either.

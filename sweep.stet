@@ -25,7 +25,8 @@ type Sweep<T: Owned> {
   tick: Tick,
   // Those that the sweep hasn't reached.
   upcoming: Heap<Contender<T>> = Heap(),
-  // Those that it has reached, in the order of `is_ahead`.
+  // Those that it has reached, in the order of `is_ahead`. One whose slack has run out stays until
+  // the next free tick, so that a tick which isn't free costs nothing for those who can't have it.
   waiting: List<Contender<T>> = [],
   // The relative commands that hang directly off each anchor, with their offsets.
   followers: Map<Id<T>, List<(Id<T>, Ticks)>> = Map(),
@@ -64,8 +65,7 @@ fn Sweep.start(queue: Queue<T>) -> Sweep<T> {
   sweep
 }
 
-// Moves on to the first empty tick that some command can take, and leaves just those commands
-// waiting. Returns false if there's no such tick.
+// Moves on to the first empty tick that some command can take. Returns false if there's none.
 fn Sweep.find_next_contest(edit self) -> Bool {
   proved require @is_sound() and @misses_nothing() and @keeps_tie_order()
   claim @is_sound()
@@ -84,20 +84,42 @@ fn Sweep.find_next_contest(edit self) -> Bool {
     invariant @keeps_tie_order()
     decreases Int.max_value() - @tick
 
-    while @upcoming.peek() is some(next) and next.wanted <= @tick {
-      invariant @is_sound() and @misses_nothing()
-      invariant @keeps_tie_order()
-
-      // This is the end of the list, unless an offset of 0 has made it late to arrive.
-      @waiting.insert(@waiting.partition_point(other => is_ahead(other, next)), next)
-      @upcoming.pop(is_ahead)
-    }
-
-    @waiting.retain(contender => contender.last >= @tick)
+    @call_up()
+    if @is_tick_free() { @waiting.retain(contender => contender.last >= @tick) }
     if not @waiting.is_empty() { return true }
     @tick = @upcoming.peek()?.wanted else return false
   }
 }
+
+// Moves those that are tagged for this tick, or an earlier one, from `upcoming` to `waiting`.
+fn Sweep.call_up(edit self) {
+  proved require @is_sound() and @misses_nothing() and @keeps_tie_order()
+  claim @is_sound() and @misses_nothing() and @keeps_tie_order() and @has_called_up_all()
+
+  // A follower at an offset of 0 arrives a tick late, and may belong ahead of others that lost that
+  // tick. They go back to be sorted with it, which happens to each at most once.
+  while @upcoming.peek() is some(next) and @waiting.last() is some(last) and is_ahead(next, last) {
+    invariant @is_sound() and @misses_nothing()
+    invariant @keeps_tie_order()
+
+    @upcoming.push(last, is_ahead)
+    _ = @waiting.pop()
+  }
+
+  while @upcoming.peek() is some(next) and next.wanted <= @tick {
+    invariant @is_sound() and @misses_nothing()
+    invariant @keeps_tie_order()
+    invariant every ahead in @waiting {
+      every behind in @upcoming.items() { not is_ahead(behind, ahead) }
+    }
+
+    @waiting.push(next)
+    @upcoming.pop(is_ahead)
+  }
+}
+
+// Returns true if nobody is tagged for this tick. Any who are would be at the end of `waiting`.
+fn Sweep.is_tick_free(self) -> Bool { @waiting.last()?.wanted != @tick }
 
 // Returns the position in `waiting` of the command that gets this tick.
 fn Sweep.winner<T: Owned, E>(self, outranks: readonly fn(T, T, Tick) -> Bool fails E) -> Size
@@ -105,6 +127,7 @@ fn Sweep.winner<T: Owned, E>(self, outranks: readonly fn(T, T, Tick) -> Bool fai
   require not @waiting.is_empty()
   proved require @lists_the_bids()
   claim if succeeds { result < @waiting.size }
+  claim if succeeds { @tick <= @waiting[result].last }
   claim if succeeds {
     every answers: Answers<T> {
       if were_given(answers) { @contest(@tick).is_won_by(@waiting[result].id, answers) }
@@ -119,9 +142,8 @@ fn Sweep.winner<T: Owned, E>(self, outranks: readonly fn(T, T, Tick) -> Bool fai
     tick == @tick and @contest(tick).are_rivals(challenger, holder)
   }
 
-  // Those that are tagged for this tick are at the end. If there are any, the tick isn't free for
-  // those that lost an earlier one.
-  first = @waiting.find_where(contender => contender.wanted == @tick) else 0
+  // Those that lost an earlier tick come first, and only compete if this one is free.
+  first = if @is_tick_free() { 0 } else { @waiting.partition_point(other => other.wanted < @tick) }
   proof entrants_are_at_the_end(self, first)
   spec lineup = @waiting[first..].map(contender => contender.id)
   proof the_end_is_the_lineup(self, first, lineup)
@@ -161,6 +183,7 @@ fn Sweep.payload_at(self, position: Size) -> read T {
 fn Sweep.award(edit self, position: Size) {
   proved require @is_sound() and @misses_nothing() and @is_at_contest()
   require position < @waiting.size
+  proved require @tick <= @waiting[position].last
   claim @is_sound() and @misses_nothing()
   claim @tick == old @tick and @holders.has(@tick)
   claim every other: Id<T> {

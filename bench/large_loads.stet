@@ -65,9 +65,29 @@ fn pile_up(size: Size, slack: Size) {
   check(timeline.placed.all(placed => placed.payload == size - 1 - placed.tick), "rank decides")
 }
 
+fn long_wait(size: Size) {
+  var queue = Queue<Int>.new(0)
+  for tick in 0..size {
+    _ = queue.insert(1, :at(tick))
+    _ = queue.insert(0, :at(tick), slack: size - tick)
+  }
+
+  check(resolve("a long wait", queue).placed.size == size + 1, "one loser gets the free tick")
+}
+
+fn late_followers(size: Size) {
+  var queue = Queue<Int>.new(0)
+  anchor = queue.insert(1, :at(0))
+  for _ in 0..size { _ = queue.insert(0, :after(anchor, 0), slack: 1) }
+  for _ in 0..size { _ = queue.insert(0, :at(0), slack: 1) }
+  check(resolve("an offset of 0", queue).placed.size == 2, "one follower gets the free tick")
+}
+
 fn main() {
   busy_load(1_000_000)
   long_chain(1_000_000)
   pile_up(1_000_000, slack: 10)
   pile_up(10_000, slack: 10_000)
+  long_wait(500_000)
+  late_followers(500_000)
 }

@@ -14,7 +14,10 @@ spec fn Sweep.has_called_up_all(self) -> Bool {
 // True if `waiting` has each command that could take this tick, in the order that settles ties.
 spec fn Sweep.lists_the_bids(self) -> Bool {
   contest = @contest(@tick)
-  (every contender in @waiting { contest.bid(contender.id) == contender.wanted })
+  (every contender in @waiting {
+    contest.bid(contender.id) == if @tick <= contender.last { some(contender.wanted) } else { none }
+  })
+    and @entrants_have_slack()
     and (every contender in @waiting { contender.wanted <= @tick })
     and (every id: Id<T> {
       contest.bid(id) is none or any contender in @waiting { contender.id == id }
@@ -42,7 +45,13 @@ proof fn waiting_has_the_bids<T: Owned>(sweep: Sweep<T>) {
 
 proof fn entrants_are_at_the_end<T: Owned>(sweep: Sweep<T>, first: Size) {
   require sweep.lists_the_bids()
-  require first == (sweep.waiting.find_where(contender => contender.wanted == sweep.tick) else 0)
+  require first
+    == if sweep.is_tick_free() {
+      0
+    } else {
+      sweep.waiting.partition_point(other => other.wanted < sweep.tick)
+    }
+
   claim every position, contender in sweep.waiting {
     sweep.contest(sweep.tick).is_entrant(contender.id) == (position >= first)
   }

@@ -73,9 +73,14 @@ spec fn Sweep.lists_only_followers(self) -> Bool {
 }
 
 spec fn Sweep.is_at_contest(self) -> Bool {
-  not @holders.has(@tick)
-    and not @waiting.is_empty()
-    and every contender in @waiting { @tick <= contender.last }
+  not @holders.has(@tick) and not @waiting.is_empty() and @entrants_have_slack()
+}
+
+// Nobody whose slack has run out is left to compete for a free tick.
+spec fn Sweep.entrants_have_slack(self) -> Bool {
+  every contender in @waiting {
+    if contender.wanted == @tick or @is_tick_free() { @tick <= contender.last }
+  }
 }
 
 spec fn is_taken<T: Owned>(holders: Map<Tick, Id<T>>, first: Int, last: Int) -> Bool {
