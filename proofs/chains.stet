@@ -36,7 +36,6 @@ proof fn edit_makes_no_loop<T: Owned>(
     } by {
       if next_link(after, id) is some(anchor) {
         steps_add_up(after, id, 1, steps)
-        steps_add_up(before, id, 1, steps)
 
         // A loop that misses the edited command was there before. One that hits it starts there
         // too.
