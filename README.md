@@ -48,14 +48,19 @@ edits. Build it with `stet build demo/main.stet -o tmp/demo`, and run `tmp/demo`
 
 An edit fails with `:before_horizon`, `:unknown_command`, `:unknown_anchor` or `:anchor_loop`. An
 offset or a slack is a `Ticks`, which can't be negative, so check a number from outside with
-`Ticks.of(n)`. Use an id only with the queue that gave it out, or a later copy of that queue.
+`Ticks.of(n)`.
+
+Use an id only with the queue that gave it out, or with a copy made since. Anywhere else it may name
+an unrelated command, and nothing warns you. So if you undo by going back to an earlier copy, forget
+the ids that you were given after that copy was made.
 
 ## How a clash is settled
 
 `outranks(challenger, holder, tick)` says whether the challenger ranks strictly higher at that tick.
 It can read but not change anything, and if it fails, then so does `resolve`.
 
-1. Of the commands that are tagged for a tick, the highest ranked gets it.
+1. Of the commands that are tagged for a tick, the highest ranked gets it. But one at an offset of 0
+   always loses to its anchor, so it needs slack.
 2. A loser shifts to the next free tick inside its slack. A tick is free if nobody is tagged for it.
    If several losers could take it, the highest ranked does.
 3. A tie goes to the earlier tagged tick, and then to the earlier insert.
@@ -88,7 +93,7 @@ If the lookup gives the same answer whenever it's asked the same question:
 Of edits:
 - An absolute tag is rejected exactly when it's before the horizon. A move is refused as a loop
   exactly when the new anchor is in the queue, and is the command itself or hangs off it. Each
-  refusal gives the true reason, and a command that isn't in the queue is always `:unknown_command`.
+  refusal gives the true reason, and an id that `get` doesn't find is always `:unknown_command`.
 - An edit changes just the command that it names, as asked, and a refused one changes nothing.
 - `ids()` lists each command once, in the order of inserts. A new command comes last, and no edit
   reorders the others.
@@ -101,6 +106,7 @@ Of edits:
   on the claims of Stet's standard library. The lookups that they cover are in proved.stet.
 - Who competes for a tick is defined in contest.stet. That follows our reading of "free tick", which
   is an open question in NOTES.md.
+- They don't say that an id came from this queue. An edit goes to whichever command it names here.
 - `insert` counts its calls, and would panic after 2^63 of them.
 
 `stet prove` lists some invariants and steps as "Not proved, since this program doesn't build their
