@@ -32,13 +32,21 @@ pub type Command<T: Owned> {
   pub readonly tag: Tag<T>,
   // How much later than its tag the command may run, if it loses that tick.
   pub readonly slack: Ticks,
+  // Whether its anchor may only run if this command does too.
+  pub readonly is_essential: Bool,
   // How many commands were inserted before this one. It settles ties, since the order of an IdMap
   // changes with each removal.
   sequence: Int,
 }
 
 // Why an edit was refused. A refused edit changes nothing.
-pub type Refusal = before_horizon(Tick, Tick) | unknown_command | unknown_anchor | anchor_loop
+pub type Refusal =
+  | before_horizon(Tick, Tick)
+  | unknown_command
+  | unknown_anchor
+  | anchor_loop
+  // The edit would leave an absolute command essential, and no other refusal applies.
+  | absolute_essential
 
 Refusal is Shown {
   fn text(self) -> Text {
@@ -47,6 +55,7 @@ Refusal is Shown {
       :unknown_command => "the command isn't in the queue"
       :unknown_anchor => "the anchor isn't in the queue"
       :anchor_loop => "the command would hang off itself"
+      :absolute_essential => "a command with an absolute tag can't be essential"
     }
   }
 }
@@ -62,6 +71,10 @@ pub type Queue<T: Owned> {
   // No command is tagged earlier than the horizon.
   claim every id: Id<T> {
     if @commands.get(id)?.tag is some(:at(tick)) { tick >= @horizon }
+  }
+  // No absolute command is essential.
+  claim every id: Id<T> {
+    if @commands.get(id) is some(command) { suits(command.tag, command.is_essential) }
   }
   // A command's sequence is its place in the order of inserts, so no two commands share one.
   claim @inserted == @issued.size
@@ -99,13 +112,24 @@ pub fn Queue.ids(self) -> List<Id<T>> {
 }
 
 // Adds a command. Its tick may already be wanted by another, which `resolve` sorts out.
-pub fn Queue.insert(edit self, take payload: T, tag: Tag<T>, slack: Ticks = 0) -> Id<T>
-    fails Refusal {
-  claim succeeds == (old self).accepts(tag)
-  claim if fails refusal { is_refusal_of(tag, refusal, @horizon) }
+pub fn Queue.insert(
+  edit self,
+  take payload: T,
+  tag: Tag<T>,
+  slack: Ticks = 0,
+  is_essential: Bool = false,
+) -> Id<T> fails Refusal {
+  claim if not (old self).accepts(tag) {
+    fails refusal and is_refusal_of(tag, refusal, @horizon)
+  } else if not suits(tag, is_essential) {
+    fails :absolute_essential
+  } else {
+    succeeds
+  }
+
   claim if succeeds {
     (old self).get(result) is none
-      and @holds(result, old payload, tag, slack)
+      and @holds(result, old payload, tag, slack, is_essential)
       and @differs_only_in(result, old self)
   } else {
     identical(self, old self)
@@ -117,7 +141,8 @@ pub fn Queue.insert(edit self, take payload: T, tag: Tag<T>, slack: Ticks = 0) -
   }
 
   @check_tag(tag)
-  id = @commands.add(Command { payload, tag, slack, sequence: @inserted })
+  check_mark(tag, is_essential)
+  id = @commands.add(Command { payload, tag, slack, is_essential, sequence: @inserted })
   proof insert_makes_no_loop(old @commands, @commands, id)
   @inserted += 1
   @issued = proof_only(@issued + [id])
@@ -129,15 +154,17 @@ pub fn Queue.move(edit self, id: Id<T>, tag: Tag<T>) fails Refusal {
   claim if succeeds {
     (old self).accepts(tag)
       and (old self).get(id) is some(was)
-      and @holds(id, was.payload, tag, was.slack)
+      and @holds(id, was.payload, tag, was.slack, was.is_essential)
       and @differs_only_in(id, old self)
   } else {
     identical(self, old self)
   }
 
-  claim if (old self).get(id) is not none and (old self).accepts(tag) {
+  claim if (old self).get(id) is some(was) and (old self).accepts(tag) {
     if tag is :after(anchor, _) and (old self).hangs_off(anchor, id) {
       fails :anchor_loop
+    } else if not suits(tag, was.is_essential) {
+      fails :absolute_essential
     } else {
       succeeds
     }
@@ -155,13 +182,16 @@ pub fn Queue.move(edit self, id: Id<T>, tag: Tag<T>) fails Refusal {
   if not @commands.has(id) { fail :unknown_command }
   @check_tag(tag)
   if tag is :after(anchor, _) and @chain_has(anchor, id) { fail :anchor_loop }
+  check_mark(tag, @commands.at(id).is_essential)
   @commands.at(id).tag = tag
   proof edit_makes_no_loop(old @commands, @commands, id)
 }
 
 pub fn Queue.set_slack(edit self, id: Id<T>, slack: Ticks) fails Refusal {
   claim if (old self).get(id) is some(was) {
-    succeeds and @holds(id, was.payload, was.tag, slack) and @differs_only_in(id, old self)
+    succeeds
+      and @holds(id, was.payload, was.tag, slack, was.is_essential)
+      and @differs_only_in(id, old self)
   } else {
     fails :unknown_command and identical(self, old self)
   }
@@ -170,6 +200,28 @@ pub fn Queue.set_slack(edit self, id: Id<T>, slack: Ticks) fails Refusal {
 
   edit command = @commands.get(id) else fail :unknown_command
   command.slack = slack
+  proof edit_makes_no_loop(old @commands, @commands, id)
+}
+
+// Marks a relative command as one that its anchor can't run without, or takes the mark off.
+pub fn Queue.set_essential(edit self, id: Id<T>, is_essential: Bool) fails Refusal {
+  claim if (old self).get(id) is some(was) {
+    if suits(was.tag, is_essential) {
+      succeeds
+        and @holds(id, was.payload, was.tag, was.slack, is_essential)
+        and @differs_only_in(id, old self)
+    } else {
+      fails :absolute_essential and identical(self, old self)
+    }
+  } else {
+    fails :unknown_command and identical(self, old self)
+  }
+
+  claim @keeps_order_of(old self)
+
+  edit command = @commands.get(id) else fail :unknown_command
+  check_mark(command.tag, is_essential)
+  command.is_essential = is_essential
   proof edit_makes_no_loop(old @commands, @commands, id)
 }
 
@@ -199,6 +251,10 @@ fn Queue.check_tag(self, tag: Tag<T>) fails Refusal {
     :at(tick) => if tick < @horizon { fail :before_horizon(tick, @horizon) }
     :after(anchor, _) => if not @commands.has(anchor) { fail :unknown_anchor }
   }
+}
+
+fn check_mark<T: Owned>(tag: Tag<T>, is_essential: Bool) fails Refusal {
+  if is_essential and tag is :at(_) { fail :absolute_essential }
 }
 
 // Returns true if `sought` is `start`, or its anchor, or that one's anchor, and so on.
@@ -249,11 +305,24 @@ pub spec fn is_refusal_of<T: Owned>(tag: Tag<T>, refusal: Refusal, horizon: Tick
   }
 }
 
-pub spec fn Queue.holds(self, id: Id<T>, payload: T, tag: Tag<T>, slack: Int) -> Bool {
+// Only a relative command can be essential.
+pub spec fn suits<T: Owned>(tag: Tag<T>, is_essential: Bool) -> Bool {
+  tag is :after(_, _) or not is_essential
+}
+
+pub spec fn Queue.holds(
+  self,
+  id: Id<T>,
+  payload: T,
+  tag: Tag<T>,
+  slack: Int,
+  is_essential: Bool,
+) -> Bool {
   @get(id) is some(command)
     and identical(command.payload, payload)
     and command.tag == tag
     and command.slack == slack
+    and command.is_essential == is_essential
 }
 
 pub spec fn Queue.differs_only_in(self, id: Id<T>, before: Queue<T>) -> Bool {

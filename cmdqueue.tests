@@ -56,3 +56,39 @@ test "a command that's moved or given slack keeps its place in the order of inse
   timeline = queue.resolve((_, _, _) => false)
   expect timeline.placed.map(placed => placed.payload) == ["a", "b"]
 }
+
+test "a mark is off by default, can be put on and taken off, and stays through other edits" {
+  var queue = Queue<Text>.new(0)
+  on = queue.insert("on", :at(100))
+  shoot = queue.insert("shoot", :after(on, 10))
+  off = queue.insert("off", :after(on, 90), is_essential: true)
+  expect queue.ids().map(id => queue.command(id).is_essential) == [false, false, true]
+
+  queue.move(off, :after(shoot, 5))
+  queue.set_slack(off, 3)
+  queue.set_essential(shoot, true)
+  expect queue.ids().map(id => queue.command(id).is_essential) == [false, true, true]
+
+  queue.set_essential(on, false)
+  queue.set_essential(off, false)
+  queue.move(off, :at(300))
+  expect queue.ids().map(id => queue.command(id).is_essential) == [false, true, false]
+}
+
+test "an edit that would leave an absolute command essential is refused, for an older reason first" {
+  var queue = Queue<Text>.new(0)
+  on = queue.insert("on", :at(100))
+  off = queue.insert("off", :after(on, 90), is_essential: true)
+  expect queue.insert("new", :at(300), is_essential: true) fails :absolute_essential
+  expect queue.set_essential(on, true) fails :absolute_essential
+  expect queue.move(off, :at(300)) fails :absolute_essential
+  expect queue.insert("new", :at(-1), is_essential: true) fails :before_horizon(-1, 0)
+  expect queue.move(off, :at(-1)) fails :before_horizon(-1, 0)
+  expect queue.ids() == [on, off]
+  expect queue.get(on)?.is_essential == false and queue.get(off)?.tag == :after(on, 90)
+
+  _ = queue.delete(on)
+  expect queue.set_essential(on, true) fails :unknown_command
+}
+
+expect "{Refusal.absolute_essential}" == "a command with an absolute tag can't be essential"

@@ -12,19 +12,25 @@ type SmallTick = Int where 0 <= it <= 7
 
 // A u8 picks one of the commands that have been inserted, which may since have been deleted.
 type When = at(SmallTick) | after(u8, Small)
-type Step = insert(When, Small) | move(u8, When) | set_slack(u8, Small) | delete(u8)
 
-type Row { is_deleted: Bool = false, anchor: Int?, time: Int, slack: Int }
+type Step =
+  | insert(When, Small, Bool)
+  | move(u8, When)
+  | set_slack(u8, Small)
+  | set_essential(u8, Bool)
+  | delete(u8)
+
+type Row { is_deleted: Bool = false, anchor: Int?, time: Int, slack: Int, is_essential: Bool }
 
 // The payload of each command is its position in `rows` and in `ids`.
 type Both { queue: Queue<Int> = Queue.new(horizon), ids: List<Id<Int>> = [], rows: List<Row> = [] }
 
 fn Both.pick(self, choice: u8) -> Int { Int(choice) % @rows.size }
 
-fn Both.row_for(self, when: When, slack: Int) -> Row {
+fn Both.row_for(self, when: When, slack: Int, is_essential: Bool) -> Row {
   match when {
-    :at(tick) => Row { anchor: none, time: tick, slack }
-    :after(choice, offset) => Row { anchor: @pick(choice), time: offset, slack }
+    :at(tick) => Row { anchor: none, time: tick, slack, is_essential }
+    :after(choice, offset) => Row { anchor: @pick(choice), time: offset, slack, is_essential }
   }
 }
 
@@ -37,8 +43,11 @@ fn Both.tag_for(self, when: When) -> Tag<Int> {
 
 // Returns why the model won't make `row` the command with this number.
 fn Both.refusal(self, number: Int, row: Row) -> Refusal? {
-  anchor = row.anchor
-    else return if row.time < horizon { :before_horizon(row.time, horizon) } else { none }
+  anchor = row.anchor else {
+    if row.time < horizon { return :before_horizon(row.time, horizon) }
+    return if row.is_essential { :absolute_essential } else { none }
+  }
+
   if @rows[anchor].is_deleted { return :unknown_anchor }
   if @hangs_off(anchor, number) { :anchor_loop } else { none }
 }
@@ -54,18 +63,19 @@ fn refusal_of(change: fn() fails Refusal) -> Refusal? {
 }
 
 fn Both.apply(edit self, step: Step) {
-  if @rows.is_empty() and step is not :insert(:at(_), _) { return }
+  if @rows.is_empty() and step is not :insert(:at(_), _, _) { return }
   match step {
-    :insert(when, slack) => {
-      row = @row_for(when, slack)
+    :insert(when, slack, is_essential) => {
+      row = @row_for(when, slack, is_essential)
       tag = @tag_for(when)
       refusal = @refusal(@rows.size, row)
-      expect refusal_of(() => @ids.push(@queue.insert(@rows.size, tag, slack))) == refusal
+      expect refusal_of(() => @ids.push(@queue.insert(@rows.size, tag, slack, is_essential)))
+        == refusal
       if refusal is none { @rows.push(row) }
     }
     :move(choice, when) => {
       number = @pick(choice)
-      row = @row_for(when, @rows[number].slack)
+      row = @row_for(when, @rows[number].slack, @rows[number].is_essential)
       tag = @tag_for(when)
       refusal: Refusal? = if @rows[number].is_deleted {
         :unknown_command
@@ -81,6 +91,19 @@ fn Both.apply(edit self, step: Step) {
       refusal: Refusal? = if @rows[number].is_deleted { :unknown_command } else { none }
       expect refusal_of(() => @queue.set_slack(@ids[number], slack)) == refusal
       @rows[number].slack = slack
+    }
+    :set_essential(choice, is_essential) => {
+      number = @pick(choice)
+      refusal: Refusal? = if @rows[number].is_deleted {
+        :unknown_command
+      } else if is_essential and @rows[number].anchor is none {
+        :absolute_essential
+      } else {
+        none
+      }
+
+      expect refusal_of(() => @queue.set_essential(@ids[number], is_essential)) == refusal
+      if refusal is none { @rows[number].is_essential = is_essential }
     }
     :delete(choice) => {
       number = @pick(choice)
@@ -163,7 +186,9 @@ fn erratic(seed: u64, challenger: Int, holder: Int, tick: Int) -> Bool {
 fn Both.expect_same_timelines(self, seed: u64) {
   var queued = List<Id<Int>>()
   for number, row in @rows {
-    if not row.is_deleted { queued.push(@ids[number]) }
+    if row.is_deleted { continue }
+    queued.push(@ids[number])
+    expect @queue.get(@ids[number])?.is_essential == row.is_essential
   }
 
   expect @queue.ids() == queued
@@ -212,6 +237,7 @@ fn Both.rebuilt(self, seed: u64) -> Both {
       if row.anchor is some(anchor) { :after(twin.ids[anchor], row.time) } else { :at(row.time) },
     )
     twin.queue.set_slack(id, row.slack)
+    twin.queue.set_essential(id, row.is_essential)
   }
 
   rng.shuffle(edit decoys)
@@ -261,7 +287,7 @@ test "a crowded queue resolves as the model does" {
     both.apply(match rng.below(10) {
       0 => :delete(u8(rng.below(256)))
       1..=3 => :move(u8(rng.below(256)), when)
-      else => :insert(when, rng.below(4))
+      else => :insert(when, rng.below(4), false)
     })
   }
 
