@@ -3,7 +3,7 @@
 
 pub module
 
-part resolve, contest, sweep
+part resolve, activities, contest, sweep
 part proofs/chains, proofs/sweep_invariants, proofs/sweep_contests, proofs/sweep_results
 
 must be proved

@@ -154,6 +154,6 @@ pub spec fn Twins.are_same_reason(self, reason: Reason<Text>, twin: Reason<Text>
   match reason {
     :no_free_tick(tick, x) => twin is :no_free_tick(same, y) and same == tick and @are(x, y)
     :anchor_bumped(x) => twin is :anchor_bumped(y) and @are(x, y)
-    :anchor_deleted | :past_end_of_clock => twin == reason
+    :anchor_deleted | :past_end_of_clock | :withdrawn => twin == reason
   }
 }

@@ -2,12 +2,14 @@
 
 part of cmdqueue
 
-// Each command in the queue is in just one of the two lists.
+// Each command in the queue is in just one of `placed` and `bumped`.
 pub data Timeline<T: Owned> {
   // In tick order, ready to encode.
   placed: List<Placed<T>>,
   // In the order in which the commands were inserted.
   bumped: List<Bumped<T>>,
+  // The heads that were delayed or withdrawn, also in the order of inserts.
+  set_back: List<SetBack<T>>,
 }
 
 pub data Placed<T: Owned> { id: Id<T>, payload: T, tick: Tick }
@@ -20,10 +22,15 @@ pub type Reason<T: Owned> =
   // Its anchor, which is this command, was bumped.
   | anchor_bumped(Id<T>)
   | anchor_deleted
-  // Its anchor's tick plus its offset is more than a Tick can hold.
+  // Its anchor's tick plus its offset and any delay is more than a Tick can hold.
   | past_end_of_clock
+  // It heads an activity that couldn't run whole. Its entry in `set_back` says why.
+  | withdrawn
 
 // Gives each command a tick of its own, or else bumps it. The queue is left as it was.
+//
+// A command only runs if its essential followers do. So this goes in rounds, and after each one
+// delays or withdraws the heads of broken activities, until none is broken.
 //
 // `outranks(challenger, holder, tick)` is asked only about two commands that both want `tick`, and
 // says whether the challenger ranks strictly higher there. If it fails, then so does this call.
@@ -90,33 +97,23 @@ pub fn Queue.resolve<T: Owned + Copy, E>(
     }
   }
 
-  var sweep = Sweep.start(self)
-  while sweep.find_next_contest() {
-    // The claims about slots and reasons follow from this, whichever command wins each contest.
-    invariant sweep.is_sound() and sweep.misses_nothing() and sweep.keeps_tie_order()
-    invariant asked_only_about_rivals(self, SpecMap.of(sweep.ticks), sweep.tick)
-    invariant every answers: Answers<T> {
-      if were_given(answers) { are_all_won(self, SpecMap.of(sweep.ticks), answers) }
-    }
-
-    decreases Int.max_value() - sweep.tick + Int(not sweep.holders.has(sweep.tick))
-
-    spec before = SpecMap.of(sweep.ticks)
-    proof waiting_has_the_bids(sweep)
-    winner = sweep.winner(outranks)
-    spec id = sweep.waiting[winner].id
-    sweep.award(winner)
-    proof award_adds_a_win(self, before, SpecMap.of(sweep.ticks), id, sweep.tick)
-    proof rivals_stay_rivals(self, before, SpecMap.of(sweep.ticks), sweep.tick)
+  essentials = @essentials()
+  var setbacks = Map<Id<T>, SetBack<T>>()
+  loop {
+    sweep = Sweep.run(self, setbacks, outranks)
+    broken = sweep.broken(essentials)
+    if broken.is_empty() { return sweep.timeline() }
+    setbacks = sweep.next_setbacks(broken)
   }
+}
 
-  timeline = Timeline { placed: sweep.placed(), bumped: sweep.bumped() }
-  proof placements_obey_tags(sweep, timeline)
-  proof reasons_are_true(sweep, timeline)
-  proof timeline_has_the_ticks(sweep, timeline)
-  proof rivals_stay_rivals(self, SpecMap.of(sweep.ticks), ticks_of(timeline.placed), sweep.tick)
-  proof finished_sweep_wastes_no_tick(sweep, ticks_of(timeline.placed))
-  proof same_ticks_same_wins(self, SpecMap.of(sweep.ticks), ticks_of(timeline.placed))
+fn Sweep.timeline<T: Owned + Copy>(self) -> Timeline<T> {
+  var set_back = @setbacks.values()
+  set_back.sort_by(setback => @queue.command(setback.id).sequence)
+  timeline = Timeline { placed: @placed(), bumped: @bumped(), set_back }
+  proof placements_obey_tags(self, timeline)
+  proof reasons_are_true(self, timeline)
+  proof timeline_has_the_ticks(self, timeline)
   timeline
 }
 
@@ -152,24 +149,21 @@ fn Sweep.bumped<T: Owned + Copy>(self) -> List<Bumped<T>> {
     }
 
     if @ticks.has(id) { continue }
-    command = @queue.command(id)
-    bumped.push(Bumped { id, payload: command.payload, reason: @reason_for(command.tag) })
+    bumped.push(Bumped { id, payload: @queue.command(id).payload, reason: @reason_for(id) })
   }
 
   bumped
 }
 
-// Explains why the finished sweep didn't place a command that has this tag.
-fn Sweep.reason_for(self, tag: Tag<T>) -> Reason<T> {
-  wanted = match tag {
-    :at(tick) => tick
-    :after(anchor, offset) => {
-      if not @queue.commands.has(anchor) { return :anchor_deleted }
-      anchor_tick = @ticks.get(anchor) else return :anchor_bumped(anchor)
-      anchor_tick.checked_add(offset) else return :past_end_of_clock
-    }
+// Explains why the finished sweep didn't place this command.
+fn Sweep.reason_for(self, id: Id<T>) -> Reason<T> {
+  if @setbacks.get(id)?.is_withdrawn == true { return :withdrawn }
+  if @queue.anchor_of(id) is some(anchor) {
+    if not @queue.commands.has(anchor) { return :anchor_deleted }
+    if not @ticks.has(anchor) { return :anchor_bumped(anchor) }
   }
 
+  wanted = @wanted(id) else return :past_end_of_clock
   :no_free_tick(wanted, @holders.get(wanted) else panic("a tick that's wanted is always given out"))
 }
 
@@ -221,6 +215,7 @@ pub spec fn Timeline.bears_out(
     :anchor_deleted => command.tag is :after(anchor, _) and queue.get(anchor) is none
     :past_end_of_clock => command.tag is :after(id, offset)
       and any anchor in @placed { anchor.id == id and anchor.tick + offset > Int.max_value() }
+    :withdrawn => any setback in @set_back { setback.is_withdrawn }
   }
 }
 

@@ -9,11 +9,6 @@ part of cmdqueue
 // A command that has no tick yet, and could take any from `wanted` to `last`.
 type Contender<T: Owned> { id: Id<T>, sequence: Int, wanted: Tick, last: Tick }
 
-fn Contender.new(id: Id<T>, command: Command<T>, wanted: Tick) -> Contender<T> {
-  // Slack that reaches past the clock's last tick is as good as slack that ends there.
-  Contender { id, sequence: command.sequence, wanted, last: wanted.saturating_add(command.slack) }
-}
-
 // The order that settles a tie in rank.
 fn is_ahead<T: Owned>(a: Contender<T>, b: Contender<T>) -> Bool {
   a.wanted < b.wanted or (a.wanted == b.wanted and a.sequence < b.sequence)
@@ -21,6 +16,8 @@ fn is_ahead<T: Owned>(a: Contender<T>, b: Contender<T>) -> Bool {
 
 type Sweep<T: Owned> {
   queue: read Queue<T>,
+  // The heads that earlier rounds have delayed or withdrawn.
+  setbacks: Map<Id<T>, SetBack<T>>,
   // Each earlier tick has been given out, or left empty for good.
   tick: Tick,
   // Those that the sweep hasn't reached.
@@ -35,11 +32,40 @@ type Sweep<T: Owned> {
   ticks: Map<Id<T>, Tick> = Map(),
 }
 
-fn Sweep.start(queue: Queue<T>) -> Sweep<T> {
+// Gives out every tick, which is one round of `resolve`.
+fn Sweep.run<T: Owned, E>(
+  queue: Queue<T>,
+  take setbacks: Map<Id<T>, SetBack<T>>,
+  outranks: readonly fn(T, T, Tick) -> Bool fails E,
+) -> Sweep<T> fails E {
+  var sweep = Sweep.start(queue, setbacks)
+  while sweep.find_next_contest() {
+    // The claims about slots and reasons follow from this, whichever command wins each contest.
+    invariant sweep.is_sound() and sweep.misses_nothing() and sweep.keeps_tie_order()
+    invariant asked_only_about_rivals(queue, SpecMap.of(sweep.ticks), sweep.tick)
+    invariant every answers: Answers<T> {
+      if were_given(answers) { are_all_won(queue, SpecMap.of(sweep.ticks), answers) }
+    }
+
+    decreases Int.max_value() - sweep.tick + Int(not sweep.holders.has(sweep.tick))
+
+    spec before = SpecMap.of(sweep.ticks)
+    proof waiting_has_the_bids(sweep)
+    winner = sweep.winner(outranks)
+    spec id = sweep.waiting[winner].id
+    sweep.award(winner)
+    proof award_adds_a_win(queue, before, SpecMap.of(sweep.ticks), id, sweep.tick)
+    proof rivals_stay_rivals(queue, before, SpecMap.of(sweep.ticks), sweep.tick)
+  }
+
+  sweep
+}
+
+fn Sweep.start(queue: Queue<T>, take setbacks: Map<Id<T>, SetBack<T>>) -> Sweep<T> {
   claim identical(result.queue, queue) and result.is_sound() and result.misses_nothing()
   claim result.keeps_tie_order() and result.ticks.is_empty()
 
-  var sweep = Sweep<T> { queue, tick: queue.horizon }
+  var sweep = Sweep<T> { queue, setbacks, tick: queue.horizon }
   ids = queue.commands.ids()
   for done, id in ids {
     invariant sweep.contenders_are_sound() and sweep.lists_only_followers()
@@ -55,14 +81,40 @@ fn Sweep.start(queue: Queue<T>) -> Sweep<T> {
       every follower in followers { ids[..done].has(follower.0) }
     }
 
-    command = queue.command(id)
-    match command.tag {
-      :at(wanted) => sweep.upcoming.push(Contender(id, command, wanted), is_ahead)
+    match queue.command(id).tag {
+      :at(tagged) => sweep.upcoming.push(sweep.contender(id, tagged) else continue, is_ahead)
       :after(anchor, offset) => sweep.followers.get_or_insert(anchor, []).push((id, offset))
     }
   }
 
   sweep
+}
+
+// Returns how a command that's tagged for this tick competes, or none if it's withdrawn or its
+// delay takes it past the clock's last tick.
+fn Sweep.contender(self, id: Id<T>, tagged: Tick) -> Contender<T>? {
+  command = @queue.command(id)
+  wanted = try @delayed(id, tagged)
+
+  // A delay uses up slack, so it leaves the last tick where it was. Slack that reaches past the
+  // clock's last tick is as good as slack that ends there.
+  Contender { id, sequence: command.sequence, wanted, last: tagged.saturating_add(command.slack) }
+}
+
+// The delay isn't added to an offset, since the sum might not fit where the tick does.
+fn Sweep.delayed(self, id: Id<T>, tagged: Tick) -> Tick? {
+  setback = @setbacks.get(id) else return tagged
+  if setback.is_withdrawn { none } else { tagged.checked_add(setback.delay) }
+}
+
+// Returns the tick that a command counts as tagged for in this round, if it has one so far.
+fn Sweep.wanted(self, id: Id<T>) -> Tick? {
+  tagged = match @queue.command(id).tag {
+    :at(tick) => tick
+    :after(anchor, offset) => try (try @ticks.get(anchor)).checked_add(offset)
+  }
+
+  @delayed(id, tagged)
 }
 
 // Moves on to the first empty tick that some command can take. Returns false if there's none.
@@ -208,7 +260,7 @@ fn Sweep.award(edit self, position: Size) {
       @entries(later.0) == 0 and not @ticks.has(later.0)
     }
 
-    wanted = @tick.checked_add(offset) else continue
-    @upcoming.push(Contender(follower, @queue.command(follower), wanted), is_ahead)
+    tagged = @tick.checked_add(offset) else continue
+    @upcoming.push(@contender(follower, tagged) else continue, is_ahead)
   }
 }

@@ -30,6 +30,7 @@ fn print_load(title: Str, queue: Queue<Telecommand>) {
       :anchor_bumped(anchor) => "hangs off {name_of(queue, anchor)}, which was bumped"
       :anchor_deleted => "hangs off a command that was deleted"
       :past_end_of_clock => "falls after the clock's last tick"
+      :withdrawn => "was withdrawn, since a command that's essential to it had no room"
     }
 
     Console.print("  bumped  {bumped.payload.name}: {why}")

@@ -38,6 +38,7 @@ spec fn Sweep.explains(self, bumped: Bumped<T>) -> Bool {
     :past_end_of_clock => command.tag is :after(anchor, offset)
       and @ticks.get(anchor) is some(tick)
       and tick + offset > Int.max_value()
+    :withdrawn => @setbacks.get(bumped.id)?.is_withdrawn == true
   }
 }
 

@@ -1,7 +1,8 @@
 // Compares the package with a slow model that's written from the spec and NOTES.md. The model names
-// a command by the order of its insert, and looks at every command at every tick.
+// a command by the order of its insert, looks at every command at every tick, and sets a head back
+// by rewriting its tag and slack.
 
-import cmdqueue { Bumped, Id, Placed, Queue, Reason, Refusal, Tag, Timeline }
+import cmdqueue { Bumped, Id, Placed, Queue, Reason, Refusal, SetBack, Tag, Timeline }
 import random
 
 const horizon = 2
@@ -20,7 +21,14 @@ type Step =
   | set_essential(u8, Bool)
   | delete(u8)
 
-type Row { is_deleted: Bool = false, anchor: Int?, time: Int, slack: Int, is_essential: Bool }
+type Row {
+  is_deleted: Bool = false,
+  is_withdrawn: Bool = false,
+  anchor: Int?,
+  time: Int,
+  slack: Int,
+  is_essential: Bool,
+}
 
 // The payload of each command is its position in `rows` and in `ids`.
 type Both { queue: Queue<Int> = Queue.new(horizon), ids: List<Id<Int>> = [], rows: List<Row> = [] }
@@ -117,7 +125,7 @@ fn Both.apply(edit self, step: Step) {
 }
 
 fn wanted_tick(row: Row, ticks: [Int?]) -> Int? {
-  if row.is_deleted { return none }
+  if row.is_deleted or row.is_withdrawn { return none }
   anchor = row.anchor else return row.time
   (try ticks[anchor]) + row.time
 }
@@ -154,6 +162,7 @@ fn model_ticks(rows: [Row], outranks: fn(Int, Int, Int) -> Bool) -> List<Int?> {
 }
 
 fn Both.model_reason(self, row: Row, ticks: [Int?]) -> Reason<Int> {
+  if row.is_withdrawn { return :withdrawn }
   if wanted_tick(row, ticks) is some(wanted) {
     return :no_free_tick(wanted, @ids[ticks.find(wanted) else panic("bumped from an empty tick")])
   }
@@ -162,11 +171,70 @@ fn Both.model_reason(self, row: Row, ticks: [Int?]) -> Reason<Int> {
   if @rows[anchor].is_deleted { :anchor_deleted } else { :anchor_bumped(@ids[anchor]) }
 }
 
-fn Both.model_timeline(self, outranks: fn(Int, Int, Int) -> Bool) -> Timeline<Int> {
-  ticks = model_ticks(@rows, outranks)
-  var timeline = Timeline<Int> { placed: [], bumped: [] }
+// The rows as the setbacks so far have left them, and the ticks that they then get.
+type Round { rows: List<Row>, ticks: List<Int?> }
+
+fn Round.head_of(self, number: Int) -> Int {
+  row = @rows[number]
+  if row.is_essential { @head_of(row.anchor else panic("it's absolute")) } else { number }
+}
+
+fn Round.failed_in(self, head: Int) -> List<Int> {
+  var failed = List<Int>()
   for number, row in @rows {
+    if row.is_deleted or not row.is_essential or @ticks[number] is not none { continue }
+    if row.anchor is some(anchor) and @ticks[anchor] is not none and @head_of(number) == head {
+      failed.push(number)
+    }
+  }
+
+  failed
+}
+
+fn Round.heads_to_set_back(self) -> List<Int> {
+  List.filled_by(@rows.size, number => number).filter(head => not @failed_in(head).is_empty())
+}
+
+// Returns every round, and each row's last setback.
+fn Both.model_rounds(
+  self,
+  outranks: fn(Int, Int, Int) -> Bool,
+) -> (List<Round>, List<SetBack<Int>?>) {
+  var rows = @rows, rounds = List<Round>(), setbacks = List<SetBack<Int>?>.filled(@rows.size, none)
+  loop {
+    round = Round { rows, ticks: model_ticks(rows, outranks) }
+    rounds.push(round)
+    heads = round.heads_to_set_back()
+    if heads.is_empty() { return (rounds, setbacks) }
+    for head in heads {
+      edit row = rows[head]
+      if row.slack == 0 or row.time - @rows[head].time == 50 {
+        row.is_withdrawn = true
+      } else {
+        row.time += 1
+        row.slack -= 1
+      }
+
+      failed = round.failed_in(head)[0]
+      setbacks[head] = SetBack {
+        id: @ids[head],
+        payload: head,
+        delay: row.time - @rows[head].time,
+        is_withdrawn: row.is_withdrawn,
+        failed: @ids[failed],
+        reason: @model_reason(round.rows[failed], round.ticks),
+      }
+    }
+  }
+}
+
+fn Both.model_timeline(self, outranks: fn(Int, Int, Int) -> Bool) -> Timeline<Int> {
+  (rounds, setbacks) = @model_rounds(outranks)
+  Round { rows, ticks } = rounds[rounds.size - 1]
+  var timeline = Timeline<Int> { placed: [], bumped: [], set_back: [] }
+  for number, row in rows {
     id = @ids[number]
+    if setbacks[number] is some(setback) { timeline.set_back.push(setback) }
     if ticks[number] is some(tick) {
       timeline.placed.push(Placed { id, payload: number, tick })
     } else if not row.is_deleted {
@@ -202,12 +270,16 @@ fn Both.expect_same_timelines(self, seed: u64) {
   @expect_same_after_other_edits(seed)
 }
 
+// The lookup is only asked what the model asks, which is about entrants.
 fn Both.expect_only_fair_questions(self, seed: u64) {
-  ticks = model_ticks(@rows, (a, b, tick) => erratic(seed, a, b, tick))
+  var fair = Set<(Int, Int, Int)>()
+  _ = @model_rounds((a, b, tick) => {
+    fair.add((a, b, tick))
+    erratic(seed, a, b, tick)
+  })
+
   _ = @queue.resolve((a, b, tick) => {
-    earlier = ticks.map(placed => if placed is some(at) and at < tick { placed } else { none })
-    rivals = entrants(@rows, earlier, tick)
-    expect a != b and rivals.has(a) and rivals.has(b)
+    expect a != b and fair.has((a, b, tick))
     erratic(seed, a, b, tick)
   })
 }
@@ -249,13 +321,22 @@ fn Both.rebuilt(self, seed: u64) -> Both {
 fn Both.without_ids(self, timeline: Timeline<Int>) -> List<Text> {
   timeline.placed.map(placed => "{@number(placed.id)} is {placed.payload}, at {placed.tick}")
     + timeline.bumped.map(
-      bumped => "{@number(bumped.id)} is {bumped.payload}, " + match bumped.reason {
-        :no_free_tick(tick, holder) => "and lost {tick} to {@number(holder)}"
-        :anchor_bumped(anchor) => "and hangs off {@number(anchor)}"
-        :anchor_deleted => "and has no anchor"
-        :past_end_of_clock => "and is too late"
-      }
+      bumped => "{@number(bumped.id)} is {bumped.payload}, and {@why(bumped.reason)}"
     )
+    + timeline.set_back.map(
+      setback => "{@number(setback.id)} is {setback.payload}, {setback.delay} late, "
+        + "as {@number(setback.failed)} {@why(setback.reason)}"
+    )
+}
+
+fn Both.why(self, reason: Reason<Int>) -> Text {
+  match reason {
+    :no_free_tick(tick, holder) => "lost {tick} to {@number(holder)}"
+    :anchor_bumped(anchor) => "hangs off {@number(anchor)}"
+    :anchor_deleted => "has no anchor"
+    :past_end_of_clock => "is too late"
+    :withdrawn => "is withdrawn"
+  }
 }
 
 fn Both.number(self, id: Id<Int>) -> Int { @ids.find(id) else panic("an id of another queue") }
@@ -288,6 +369,29 @@ test "a crowded queue resolves as the model does" {
       0 => :delete(u8(rng.below(256)))
       1..=3 => :move(u8(rng.below(256)), when)
       else => :insert(when, rng.below(4), false)
+    })
+  }
+
+  both.expect_same_timelines(u64(rng.below(Int.max_value())))
+}
+
+// In a crowd like that one most heads are bumped, so few activities get as far as breaking. Here
+// there's just about room for everyone, and activities hang off each other.
+test "a queue of activities resolves as the model does" {
+  var rng = random.new(each(0..400)), both = Both {}
+  for _ in 0..20 {
+    when: When = if rng.below(4) == 0 {
+      :at(rng.below(8))
+    } else {
+      :after(u8(rng.below(256)), rng.below(4))
+    }
+
+    is_essential = when is :after(_, _) and rng.below(3) > 0
+    slack = if is_essential and rng.below(2) == 0 { 0 } else { rng.below(4) }
+    both.apply(match rng.below(20) {
+      0 => :delete(u8(rng.below(256)))
+      1..=3 => :move(u8(rng.below(256)), when)
+      else => :insert(when, slack, is_essential)
     })
   }
 

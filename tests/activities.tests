@@ -1,0 +1,182 @@
+import cmdqueue { Id, Queue, Reason, SetBack, Tick, Ticks }
+import ./helpers { Job, by_rank, job, placements }
+
+// Builds a queue whose commands are known by name.
+type Load { queue: Queue<Job> = Queue.new(0), ids: Map<Text, Id<Job>> = Map() }
+
+fn Load.at(edit self, name: Str, rank: Int, tick: Tick, slack: Ticks = 0) {
+  @ids[name] = @queue.insert(job(name, rank), :at(tick), slack)
+}
+
+fn Load.optional(edit self, name: Str, rank: Int, anchor: Str, offset: Ticks, slack: Ticks = 0) {
+  @ids[name] = @queue.insert(job(name, rank), :after(@ids[anchor], offset), slack)
+}
+
+fn Load.essential(edit self, name: Str, rank: Int, anchor: Str, offset: Ticks, slack: Ticks = 0) {
+  @ids[name] =
+    @queue.insert(job(name, rank), :after(@ids[anchor], offset), slack, is_essential: true)
+}
+
+fn Load.name(self, id: Id<Job>) -> Str { @queue.get(id)?.payload.name else panic("not queued") }
+
+fn Load.why(self, reason: Reason<Job>) -> Text {
+  match reason {
+    :no_free_tick(tick, holder) => "lost {tick} to {@name(holder)}"
+    :anchor_bumped(anchor) => "went with {@name(anchor)}"
+    :anchor_deleted => "has no anchor"
+    :past_end_of_clock => "is past the clock"
+    :withdrawn => "is withdrawn"
+  }
+}
+
+fn Load.describe(self, setback: SetBack<Job>) -> Text {
+  expect setback.payload.name == @name(setback.id)
+  "{@name(setback.id)} +{setback.delay}, as {@name(setback.failed)} {@why(setback.reason)}"
+}
+
+fn Load.expect_answer(self, placed: Str, bumped: Str = "", set_back: Str = "") {
+  timeline = @queue.resolve(by_rank)
+  expect placements(timeline) == placed
+  expect timeline.bumped.map(one => "{one.payload.name} {@why(one.reason)}").join("; ") == bumped
+  expect timeline.set_back.map(setback => @describe(setback)).join("; ") == set_back
+  expect timeline.set_back.filter(setback => setback.is_withdrawn).map(setback => setback.id)
+    == timeline.bumped.filter(one => one.reason is :withdrawn).map(one => one.id)
+}
+
+fn camera_and_burn(slack: Ticks) -> Load {
+  var load = Load {}
+  load.at("on", 2, 100, slack)
+  load.essential("off", 2, "on", 90)
+  load.at("burn", 9, 190)
+  load.at("ping", 1, 100)
+  load
+}
+
+test "a delay saves an activity, and leaves the queue as it was" {
+  load = camera_and_burn(slack: 5)
+  for _ in 0..2 {
+    load.expect_answer(
+      "ping@100 on@101 burn@190 off@191",
+      set_back: "on +1, as off lost 190 to burn",
+    )
+    on = load.queue.get(load.ids["on"])
+    expect on?.tag == :at(100) and on?.slack == 5
+  }
+}
+
+test "a head with no slack is withdrawn, unless its follower is unmarked" {
+  var load = camera_and_burn(slack: 0)
+  load.expect_answer(
+    "ping@100 burn@190",
+    bumped: "on is withdrawn; off went with on",
+    set_back: "on +0, as off lost 190 to burn",
+  )
+
+  load.queue.set_essential(load.ids["off"], false)
+  load.expect_answer("on@100 burn@190", bumped: "off lost 190 to burn; ping lost 100 to on")
+}
+
+test "a chain is delayed for its essential steps, and not for an optional one" {
+  var load = Load {}
+  load.at("on", 5, 100, slack: 3)
+  load.essential("shoot", 5, "on", 10)
+  load.essential("off", 5, "shoot", 10)
+  load.optional("extra", 5, "on", 30)
+  load.at("burn1", 9, 120)
+  load.at("burn2", 9, 121)
+  load.at("burn3", 9, 132)
+  load.at("ping", 1, 102, slack: 1)
+  load.expect_answer(
+    "on@102 ping@103 shoot@112 burn1@120 burn2@121 off@122 burn3@132",
+    bumped: "extra lost 132 to burn3",
+    set_back: "on +2, as off lost 121 to burn2",
+  )
+}
+
+test "an activity that can never fit is withdrawn after 50 ticks of delay" {
+  var load = Load {}
+  load.at("on", 5, 100, slack: 1_000_000)
+  load.essential("x", 5, "on", 10)
+  load.essential("y", 5, "on", 10)
+  load.expect_answer(
+    "",
+    bumped: "on is withdrawn; x went with on; y went with on",
+    set_back: "on +50, as y lost 160 to x",
+  )
+}
+
+test "a refused edit changes no answer, and a mark follows its command to a new anchor" {
+  var load = camera_and_burn(slack: 0)
+  before = load.queue.resolve(by_rank)
+  off = load.ids["off"]
+  burn = load.ids["burn"]
+  expect load.queue.insert(job("new"), :at(300), is_essential: true) fails :absolute_essential
+  expect load.queue.set_essential(burn, true) fails :absolute_essential
+  expect load.queue.move(off, :at(300)) fails :absolute_essential
+  expect load.queue.move(off, :at(-1)) fails :before_horizon(-1, 0)
+  expect load.queue.resolve(by_rank) == before
+
+  load.queue.move(off, :after(burn, 5))
+  expect load.queue.get(off)?.is_essential == true
+  load.expect_answer("on@100 burn@190 off@195", bumped: "ping lost 100 to on")
+
+  _ = load.queue.delete(burn)
+  load.expect_answer("on@100", bumped: "off has no anchor; ping lost 100 to on")
+}
+
+test "an activity runs without an essential command that's deleted, and what hung off that" {
+  var load = Load {}
+  load.at("on", 5, 100)
+  load.essential("shoot", 5, "on", 10)
+  load.essential("off", 5, "shoot", 10)
+  _ = load.queue.delete(load.ids["shoot"])
+  load.expect_answer("on@100", bumped: "off has no anchor")
+}
+
+test "a delayed head that finds no room is bumped for its delayed tick, with less slack" {
+  var load = camera_and_burn(slack: 2)
+  load.at("burn2", 9, 101)
+  load.at("burn3", 9, 102)
+  load.expect_answer(
+    "ping@100 burn2@101 burn3@102 burn@190",
+    bumped: "on lost 101 to burn2; off went with on",
+    set_back: "on +1, as off lost 190 to burn",
+  )
+}
+
+test "no head is delayed past the clock's last tick" {
+  last = Int.max_value()
+  var load = Load {}
+  load.at("on", 5, last - 2, slack: 10)
+  load.essential("off", 5, "on", 3)
+  load.expect_answer(
+    "",
+    bumped: "on is withdrawn; off went with on",
+    set_back: "on +2, as off is past the clock",
+  )
+}
+
+test "a head with the largest offset can still be delayed, if its anchor is early enough" {
+  last = Int.max_value()
+  var load = Load { queue: Queue.new(-100) }
+  load.at("epoch", 5, -100)
+  load.optional("on", 5, "epoch", last, slack: 1)
+  load.essential("off", 5, "on", 10)
+  load.at("burn", 9, last - 90)
+  load.expect_answer(
+    "epoch@-100 on@{last - 99} burn@{last - 90} off@{last - 89}",
+    set_back: "on +1, as off lost {last - 90} to burn",
+  )
+}
+
+type NoRule {}
+
+test "a lookup that fails in a later round fails the resolve" {
+  load = camera_and_burn(slack: 5)
+  var queue = load.queue
+  _ = queue.insert(job("late"), :at(101))
+  expect queue.resolve((challenger, holder, tick) => {
+    if tick == 101 { fail NoRule {} }
+    by_rank(challenger, holder, tick)
+  }) fails NoRule {}
+}
