@@ -61,8 +61,44 @@ fn Sweep.heads(self) -> Map<Id<T>, Id<T>> {
 // Returns the setbacks for the next round.
 fn Sweep.next_setbacks<T: Owned + Copy>(self, broken: Broken<T>) -> Map<Id<T>, SetBack<T>> {
   var setbacks = copy @setbacks
-  for head, failed in broken { setbacks[head] = @set_back(head, failed[0]) }
+  for head in @heads_to_set_back(broken) { setbacks[head] = @set_back(head, broken[head][0]) }
   setbacks
+}
+
+// Returns the heads of the activities that don't wait, or the latest head if they all would.
+fn Sweep.heads_to_set_back(self, broken: Broken<T>) -> List<Id<T>> {
+  nearest = @nearest_broken_heads(broken)
+  heads = broken.keys()
+  due = heads.filter(head => not @waits(head, broken[head], nearest))
+  if not due.is_empty() { return due }
+  [heads.max_by(head => @ticks[head]) else panic("some activity is broken")]
+}
+
+// For each placed command that is a broken activity's head or hangs off one, returns the nearest
+// such head.
+fn Sweep.nearest_broken_heads(self, broken: Broken<T>) -> Map<Id<T>, Id<T>> {
+  var nearest = Map<Id<T>, Id<T>>()
+  for _, id in @holders {
+    if broken.has(id) {
+      nearest[id] = id
+    } else if @queue.anchor_of(id) is some(anchor) and nearest.get(anchor) is some(head) {
+      nearest[id] = head
+    }
+  }
+
+  nearest
+}
+
+// Returns true if another activity's setback may move this head, or free each tick that was lost.
+fn Sweep.waits(self, head: Id<T>, failed: [Id<T>], nearest: Map<Id<T>, Id<T>>) -> Bool {
+  if @queue.anchor_of(head) is some(anchor) and nearest.has(anchor) { return true }
+
+  // No broken head is above this one, so a holder whose nearest is this one has no other.
+  failed.all(
+    id => @reason_for(id) is :no_free_tick(_, holder)
+      and nearest.get(holder) is some(other)
+      and other != head
+  )
 }
 
 // Delays a placed head by one more tick, or else withdraws it.

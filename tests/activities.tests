@@ -93,6 +93,104 @@ test "a chain is delayed for its essential steps, and not for an optional one" {
   )
 }
 
+test "a doomed activity takes nobody with it" {
+  var load = Load {}
+  load.at("A", 8, 10)
+  load.essential("a1", 8, "A", 90)
+  load.essential("a2", 8, "A", 190)
+  load.at("B", 5, 20)
+  load.essential("b1", 5, "B", 80)
+  load.essential("b2", 5, "B", 130)
+  load.at("C", 2, 30)
+  load.essential("c1", 2, "C", 120)
+  load.at("burn", 9, 200)
+  load.expect_answer(
+    "B@20 b1@100 b2@150 burn@200",
+    bumped: "A is withdrawn; a1 went with A; a2 went with A; C is withdrawn; c1 went with C",
+    set_back: "A +0, as a2 lost 200 to burn; C +0, as c1 lost 150 to b2",
+  )
+}
+
+test "of two activities that break each other, the later is set back" {
+  var load = Load {}
+  load.at("A", 5, 10)
+  load.essential("a1", 9, "A", 40)
+  load.essential("a2", 1, "A", 50)
+  load.at("B", 5, 20)
+  load.essential("b1", 1, "B", 30)
+  load.essential("b2", 9, "B", 40)
+  load.expect_answer(
+    "A@10 a1@50 a2@60",
+    bumped: "B is withdrawn; b1 went with B; b2 went with B",
+    set_back: "B +0, as b1 lost 50 to a1",
+  )
+}
+
+test "the later of two heads is the one that's placed later, whatever their tags" {
+  var load = Load {}
+  load.at("burn", 9, 10)
+  load.at("A", 5, 10, slack: 2)
+  load.essential("a1", 9, "A", 38)
+  load.essential("a2", 1, "A", 48)
+  load.at("B", 6, 11)
+  load.essential("b1", 1, "B", 39)
+  load.essential("b2", 9, "B", 49)
+  load.expect_answer(
+    "burn@10 B@11 b1@50 b2@60",
+    bumped: "A is withdrawn; a1 went with A; a2 went with A",
+    set_back: "A +2, as a2 lost 60 to b2",
+  )
+}
+
+test "an activity inside another waits for it" {
+  var load = Load {}
+  load.at("power", 5, 100, slack: 1)
+  load.essential("unpower", 5, "power", 100)
+  load.optional("open", 5, "power", 10)
+  load.essential("close", 5, "open", 10)
+  load.at("burn1", 9, 120)
+  load.at("burn2", 9, 200)
+  load.expect_answer(
+    "power@101 open@111 burn1@120 close@121 burn2@200 unpower@201",
+    set_back: "power +1, as unpower lost 200 to burn2",
+  )
+}
+
+test "an activity that lost its tick to a broken one inside it keeps its place" {
+  var load = Load {}
+  load.at("power", 5, 100)
+  load.essential("unpower", 5, "power", 10)
+  load.optional("open", 9, "power", 10)
+  load.essential("close", 5, "open", 10)
+  load.at("burn", 9, 120)
+  load.expect_answer(
+    "power@100 unpower@110 burn@120",
+    bumped: "open is withdrawn; close went with open",
+    set_back: "open +0, as close lost 120 to burn",
+  )
+}
+
+// Once heater is delayed it takes power's tick, and so frees the one that shut wanted.
+test "a setback stands when its cause goes away, even if the head's anchor goes too" {
+  var load = Load {}
+  load.at("power", 1, 101)
+  load.optional("blink", 9, "power", 49)
+  load.optional("open", 5, "power", 10)
+  load.essential("close", 5, "open", 39)
+  load.at("lid", 5, 20)
+  load.essential("shut", 5, "lid", 130)
+  load.at("heater", 5, 100, slack: 1)
+  load.essential("cool", 5, "heater", 100)
+  load.at("burn", 9, 200)
+  load.expect_answer(
+    "heater@101 burn@200 cool@201",
+    bumped: "power lost 101 to heater; blink went with power; open is withdrawn; "
+      + "close went with open; lid is withdrawn; shut went with lid",
+    set_back: "open +0, as close lost 150 to blink; lid +0, as shut lost 150 to blink; "
+      + "heater +1, as cool lost 200 to burn",
+  )
+}
+
 test "an activity that can never fit is withdrawn after 50 ticks of delay" {
   var load = Load {}
   load.at("on", 5, 100, slack: 1_000_000)

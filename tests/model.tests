@@ -191,8 +191,24 @@ fn Round.failed_in(self, head: Int) -> List<Int> {
   failed
 }
 
+fn Round.is_unsettled(self, number: Int, judged: Int) -> Bool {
+  (number != judged and not @failed_in(number).is_empty())
+    or (@rows[number].anchor is some(anchor) and @is_unsettled(anchor, judged))
+}
+
+fn Round.waits(self, head: Int) -> Bool {
+  @is_unsettled(head, head) or @failed_in(head).all(failed => {
+    holder = @ticks.find(wanted_tick(@rows[failed], @ticks)) else panic("bumped from an empty tick")
+    @is_unsettled(holder, head)
+  })
+}
+
 fn Round.heads_to_set_back(self) -> List<Int> {
-  List.filled_by(@rows.size, number => number).filter(head => not @failed_in(head).is_empty())
+  var broken = List.filled_by(@rows.size, number => number)
+  broken.retain(head => not @failed_in(head).is_empty())
+  if broken.any(head => not @waits(head)) { return broken.filter(head => not @waits(head)) }
+  broken.sort_by(head => @ticks[head] else panic("a broken activity's head is placed"))
+  broken.last_items(1)
 }
 
 // Returns every round, and each row's last setback.
