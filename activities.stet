@@ -25,8 +25,11 @@ type Broken<T: Owned> = Map<Id<T>, List<Id<T>>>
 
 // Returns the essential commands, in the order in which they were inserted.
 fn Queue.essentials(self) -> List<Id<T>> {
-  var ids = @commands.ids()
-  ids.retain(id => @command(id).is_essential)
+  var ids = List<Id<T>>()
+  for position, command in @commands.values {
+    if command.is_essential { ids.push(@commands.id_at(position)) }
+  }
+
   ids.sort_by(id => @command(id).sequence)
   ids
 }
@@ -95,7 +98,7 @@ fn Sweep.waits(self, head: Id<T>, failed: [Id<T>], nearest: Map<Id<T>, Id<T>>) -
 
   // No broken head is above this one, so a holder whose nearest is this one has no other.
   failed.all(
-    id => @reason_for(id) is :no_free_tick(_, holder)
+    id => @reason_for(id, @queue.command(id).tag) is :no_free_tick(_, holder)
       and nearest.get(holder) is some(other)
       and other != head
   )
@@ -105,13 +108,14 @@ fn Sweep.waits(self, head: Id<T>, failed: [Id<T>], nearest: Map<Id<T>, Id<T>>) -
 fn Sweep.set_back<T: Owned + Copy>(self, head: Id<T>, failed: Id<T>) -> SetBack<T> {
   command = @queue.command(head)
   delay = @setbacks.get(head)?.delay else 0
-  is_withdrawn = delay == min(command.slack, max_delay) or @wanted(head) == Int.max_value()
+  is_withdrawn =
+    delay == min(command.slack, max_delay) or @wanted(head, command.tag) == Int.max_value()
   SetBack {
     id: head,
     payload: command.payload,
     delay: if is_withdrawn { delay } else { delay + 1 },
     is_withdrawn,
     failed,
-    reason: @reason_for(failed),
+    reason: @reason_for(failed, @queue.command(failed).tag),
   }
 }

@@ -149,21 +149,22 @@ fn Sweep.bumped<T: Owned + Copy>(self) -> List<Bumped<T>> {
     }
 
     if @ticks.has(id) { continue }
-    bumped.push(Bumped { id, payload: @queue.command(id).payload, reason: @reason_for(id) })
+    command = @queue.command(id)
+    bumped.push(Bumped { id, payload: command.payload, reason: @reason_for(id, command.tag) })
   }
 
   bumped
 }
 
-// Explains why the finished sweep didn't place this command.
-fn Sweep.reason_for(self, id: Id<T>) -> Reason<T> {
+// Explains why the finished sweep didn't place this command, which has this tag.
+fn Sweep.reason_for(self, id: Id<T>, tag: Tag<T>) -> Reason<T> {
   if @setbacks.get(id)?.is_withdrawn == true { return :withdrawn }
-  if @queue.anchor_of(id) is some(anchor) {
+  if tag is :after(anchor, _) {
     if not @queue.commands.has(anchor) { return :anchor_deleted }
     if not @ticks.has(anchor) { return :anchor_bumped(anchor) }
   }
 
-  wanted = @wanted(id) else return :past_end_of_clock
+  wanted = @wanted(id, tag) else return :past_end_of_clock
   :no_free_tick(wanted, @holders.get(wanted) else panic("a tick that's wanted is always given out"))
 }
 

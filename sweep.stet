@@ -81,8 +81,10 @@ fn Sweep.start(queue: Queue<T>, take setbacks: Map<Id<T>, SetBack<T>>) -> Sweep<
       every follower in followers { ids[..done].has(follower.0) }
     }
 
-    match queue.command(id).tag {
-      :at(tagged) => sweep.upcoming.push(sweep.contender(id, tagged) else continue, is_ahead)
+    command = queue.command(id)
+    match command.tag {
+      :at(tagged) =>
+        sweep.upcoming.push(sweep.contender(id, command, tagged) else continue, is_ahead)
       :after(anchor, offset) => sweep.followers.get_or_insert(anchor, []).push((id, offset))
     }
   }
@@ -92,8 +94,7 @@ fn Sweep.start(queue: Queue<T>, take setbacks: Map<Id<T>, SetBack<T>>) -> Sweep<
 
 // Returns how a command that's tagged for this tick competes, or none if it's withdrawn or its
 // delay takes it past the clock's last tick.
-fn Sweep.contender(self, id: Id<T>, tagged: Tick) -> Contender<T>? {
-  command = @queue.command(id)
+fn Sweep.contender(self, id: Id<T>, command: Command<T>, tagged: Tick) -> Contender<T>? {
   wanted = try @delayed(id, tagged)
 
   // A delay uses up slack, so it leaves the last tick where it was. Slack that reaches past the
@@ -108,8 +109,8 @@ fn Sweep.delayed(self, id: Id<T>, tagged: Tick) -> Tick? {
 }
 
 // Returns the tick that a command counts as tagged for in this round, if it has one so far.
-fn Sweep.wanted(self, id: Id<T>) -> Tick? {
-  tagged = match @queue.command(id).tag {
+fn Sweep.wanted(self, id: Id<T>, tag: Tag<T>) -> Tick? {
+  tagged = match tag {
     :at(tick) => tick
     :after(anchor, offset) => try (try @ticks.get(anchor)).checked_add(offset)
   }
@@ -261,6 +262,6 @@ fn Sweep.award(edit self, position: Size) {
     }
 
     tagged = @tick.checked_add(offset) else continue
-    @upcoming.push(@contender(follower, tagged) else continue, is_ahead)
+    @upcoming.push(@contender(follower, @queue.command(follower), tagged) else continue, is_ahead)
   }
 }

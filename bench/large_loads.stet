@@ -83,6 +83,58 @@ fn late_followers(size: Size) {
   check(resolve("an offset of 0", queue).placed.size == 2, "one follower gets the free tick")
 }
 
+// What's wrong with the activities that are set back.
+type Trouble =
+  // One delay mends each, so it takes two rounds.
+  | a_burn
+  // Each is delayed 50 times, and then withdrawn.
+  | no_fit
+  // They break each other in pairs, so each round sets back just one.
+  | a_rival
+
+// A month's load has 36,000 commands and 4,500 activities, of which 400 are set back.
+fn month(trouble: Trouble) {
+  var queue = Queue<Int>.new(0)
+  rivals = if trouble is :a_rival { 400 } else { 0 }
+  for number in 0..4_500 - rivals {
+    start = number * 600
+    on = queue.insert(5, :at(start), slack: 100)
+    shoot = queue.insert(4, :after(on, 100), is_essential: true)
+    off = queue.insert(6, :after(on, 200), is_essential: true)
+    _ = queue.insert(5, :after(on, 300), slack: 5)
+    if number >= 4_000 or number % 10 != 0 { continue }
+    match trouble {
+      :a_burn => _ = queue.insert(9, :at(start + 200))
+      :no_fit => queue.move(off, :after(shoot, 0))
+      :a_rival => {
+        rival = queue.insert(5, :at(start + 10), slack: 100)
+        _ = queue.insert(5, :after(rival, 90), is_essential: true)
+        _ = queue.insert(5, :after(rival, 190), is_essential: true)
+      }
+    }
+  }
+
+  for ping in 0..36_000 - queue.ids().size { _ = queue.insert(0, :at(ping * 137), slack: 5) }
+  timeline = resolve("a month with {trouble.name}", queue)
+  withdrawn = timeline.set_back.count(setback => setback.is_withdrawn)
+  check(timeline.set_back.size == 400, "400 are set back")
+  check(withdrawn == if trouble is :no_fit { 400 } else { 0 }, "a delay mends what it can")
+}
+
+// Each link of a chain has a follower that fails. The links are one activity, or each heads its
+// own.
+fn deep_activities(size: Size, is_nested: Bool) {
+  var queue = Queue<Int>.new(0)
+  var last = queue.insert(0, :at(0))
+  for _ in 0..size {
+    _ = queue.insert(0, :after(last, 0), is_essential: true)
+    last = queue.insert(0, :after(last, 1), is_essential: not is_nested)
+  }
+
+  timeline = resolve(if is_nested { "nested activities" } else { "one long activity" }, queue)
+  check(timeline.placed.is_empty() and timeline.set_back.size == 1, "just the top is withdrawn")
+}
+
 fn main() {
   busy_load(1_000_000)
   long_chain(1_000_000)
@@ -90,4 +142,7 @@ fn main() {
   pile_up(10_000, slack: 10_000)
   long_wait(500_000)
   late_followers(500_000)
+  for trouble in Trouble.all { month(trouble) }
+  deep_activities(500_000, is_nested: false)
+  deep_activities(500_000, is_nested: true)
 }
