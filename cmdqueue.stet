@@ -3,8 +3,9 @@
 
 pub module
 
-part resolve, activities, contest, sweep
+part resolve, activities, sweep, contest, rounds
 part proofs/chains, proofs/sweep_invariants, proofs/sweep_contests, proofs/sweep_results
+part proofs/judging
 
 must be proved
 must only panic explicitly

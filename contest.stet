@@ -21,12 +21,17 @@ pub spec fn were_given<T: Owned>(answers: Answers<T>) -> Bool {
   }
 }
 
-// The contest for one tick. `ticks` says where commands were placed, and only the earlier ones
-// matter.
-pub spec data Contest<T: Owned> { queue: Queue<T>, ticks: SpecMap<Id<T>, Tick>, tick: Tick }
+// The contest for one tick of one round. `ticks` says where commands were placed, and only the
+// earlier ones matter.
+pub spec data Contest<T: Owned> {
+  queue: Queue<T>,
+  setbacks: SpecMap<Id<T>, SetBack<T>>,
+  ticks: SpecMap<Id<T>, Tick>,
+  tick: Tick,
+}
 
 pub spec fn Timeline.contest(self, queue: Queue<T>, tick: Tick) -> Contest<T> {
-  Contest { queue, ticks: ticks_of(@placed), tick }
+  @round(queue).contest(tick)
 }
 
 pub spec fn ticks_of<T: Owned>(placed: [Placed<T>]) -> SpecMap<Id<T>, Tick> {
@@ -44,7 +49,7 @@ pub spec fn Contest.earlier_tick(self, id: Id<T>) -> Tick? {
   if @ticks.get(id) is some(tick) and tick < @tick { tick } else { none }
 }
 
-// The tick that a command is tagged for, if it has yet to run and could take this one.
+// The tick that a command counts as tagged for, if it has yet to run and could take this one.
 pub spec fn Contest.bid(self, id: Id<T>) -> Int? {
   command = try @queue.get(id)
   tagged = match command.tag {
@@ -52,8 +57,9 @@ pub spec fn Contest.bid(self, id: Id<T>) -> Int? {
     :after(anchor, offset) => (try @earlier_tick(anchor)) + offset
   }
 
-  if @earlier_tick(id) is none and tagged <= @tick <= tagged + command.slack {
-    tagged
+  delayed = tagged + (try delay_of(@setbacks, id))
+  if @earlier_tick(id) is none and delayed <= @tick <= tagged + command.slack {
+    delayed
   } else {
     none
   }
@@ -163,20 +169,15 @@ pub spec fn Contest.is_ranked_by(self, answers: Answers<T>) -> Bool {
 }
 
 // True if each command that has a tick won the contest for it.
-pub spec fn are_all_won<T: Owned>(
-  queue: Queue<T>,
-  ticks: SpecMap<Id<T>, Tick>,
-  answers: Answers<T>,
-) -> Bool {
-  every id, tick in ticks { Contest { queue, ticks, tick }.is_won_by(id, answers) }
+pub spec fn Round.is_decided_by(self, answers: Answers<T>) -> Bool {
+  every id, tick in @ticks { @contest(tick).is_won_by(id, answers) }
 }
 
 // True if no tick is left empty that some command could have taken.
-pub spec fn wastes_no_tick<T: Owned>(queue: Queue<T>, ticks: SpecMap<Id<T>, Tick>) -> Bool {
+pub spec fn Round.wastes_no_tick(self) -> Bool {
   every tick: Tick {
     every id: Id<T> {
-      contest = Contest { queue, ticks, tick }
-      contest.bid(id) is none or contest.is_awarded()
+      @contest(tick).bid(id) is none or @contest(tick).is_awarded()
     }
   }
 }

@@ -1,11 +1,11 @@
 // This file is only here for its proofs. A generic function is proved for the types and functions
 // that it's given, so this gives `resolve` lookups about which as little as possible is known.
 
-part proofs/ranks, proofs/repeats
+part proofs/ranks, proofs/repeats, proofs/repeated_rounds
 
 import ./cmdqueue {
-  Answers, Contest, Id, Question, Queue, Tick, Timeline, Tag, Reason, are_all_won,
-  highest_rank_wins, ticks_of, wastes_no_tick, were_given,
+  Answers, Contest, Id, Question, Queue, Reason, Round, Rounds, SetBack, Tag, Tick, Timeline,
+  delay_of, highest_rank_wins, setbacks_after, setbacks_of, ticks_of, were_given,
 }
 
 // It may answer anything, change its mind between two calls, or fail.
@@ -45,13 +45,15 @@ pub port Ranks {
 pub fn resolve_by_rank(queue: Queue<Int>) -> Timeline<Int> {
   claim respects_ranks(queue, result)
 
-  timeline = queue.resolve((challenger, holder, tick) => ranks_higher(challenger, holder, tick))
+  timeline = resolve_asking_ranks(queue)
   proof {
     answers = answers_up_to(int_max, int_max, int_max)
-
-    // This follows the closure through the sweep's loops, and is much quicker on its own.
     prove every cmdqueue.ask<Int>(challenger, holder, tick, _) returned answer {
-      answer == ranks_higher(challenger, holder, tick)
+      ranks_higher(challenger, holder, tick) returned answer
+    }
+
+    prove every cmdqueue.ask<Int>(challenger, holder, tick, _) returned answer {
+      answer == (Ranks.of(challenger, tick) > Ranks.of(holder, tick))
     }
 
     prove were_given(answers)
@@ -59,6 +61,27 @@ pub fn resolve_by_rank(queue: Queue<Int>) -> Timeline<Int> {
   }
 
   timeline
+}
+
+// These proofs follow the closure through the loops of `resolve`, and are much quicker on their
+// own.
+fn resolve_asking_ranks(queue: Queue<Int>) -> Timeline<Int> {
+  claim every challenger: Int {
+    every holder: Int {
+      every tick: Tick {
+        every answer: Bool {
+          (ranks_higher(challenger, holder, tick) returned answer)
+            == (cmdqueue.ask<Int>(challenger, holder, tick, _) returned answer)
+        }
+      }
+    }
+  }
+
+  claim every ranks_higher(challenger, holder, tick) returned answer {
+    answer == (Ranks.of(challenger, tick) > Ranks.of(holder, tick))
+  }
+
+  queue.resolve((challenger, holder, tick) => ranks_higher(challenger, holder, tick))
 }
 
 pub spec fn respects_ranks(queue: Queue<Int>, timeline: Timeline<Int>) -> Bool {
@@ -112,6 +135,7 @@ pub spec fn Twins.hold_the_same(self) -> Bool {
       @b.get(@of(x)) is some(twin)
         and command.payload == twin.payload
         and command.slack == twin.slack
+        and command.is_essential == twin.is_essential
         and @are_same_tag(command.tag, twin.tag)
     }
   })
@@ -142,12 +166,23 @@ pub spec fn Twins.are_alike(self, first: Timeline<Text>, second: Timeline<Text>)
       @are(placed.id, twin.id) and placed.payload == twin.payload and placed.tick == twin.tick
     })
     and first.bumped.size == second.bumped.size
-    and every i, bumped in first.bumped {
+    and (every i, bumped in first.bumped {
       twin = second.bumped[i]
       @are(bumped.id, twin.id)
         and bumped.payload == twin.payload
         and @are_same_reason(bumped.reason, twin.reason)
-    }
+    })
+    and first.set_back.size == second.set_back.size
+    and every i, setback in first.set_back { @are_same_setback(setback, second.set_back[i]) }
+}
+
+pub spec fn Twins.are_same_setback(self, setback: SetBack<Text>, twin: SetBack<Text>) -> Bool {
+  @are(setback.id, twin.id)
+    and setback.payload == twin.payload
+    and setback.delay == twin.delay
+    and setback.is_withdrawn == twin.is_withdrawn
+    and @are(setback.failed, twin.failed)
+    and @are_same_reason(setback.reason, twin.reason)
 }
 
 pub spec fn Twins.are_same_reason(self, reason: Reason<Text>, twin: Reason<Text>) -> Bool {

@@ -53,7 +53,7 @@ pub fn Queue.resolve<T: Owned + Copy, E>(
     every placed in result.placed {
       @get(placed.id) is some(command)
         and identical(placed.payload, command.payload)
-        and result.obeys_tag(command, placed.tick)
+        and result.obeys_tag(placed.id, command, placed.tick)
     }
   }
 
@@ -70,12 +70,32 @@ pub fn Queue.resolve<T: Owned + Copy, E>(
     every bumped in result.bumped {
       @get(bumped.id) is some(command)
         and identical(bumped.payload, command.payload)
-        and result.bears_out(bumped.reason, command, self)
+        and result.bears_out(bumped, command, self)
     }
   }
 
-  // The bumped commands are in the order in which they were inserted.
-  claim if succeeds { @is_in_order(result.bumped) }
+  // The bumped commands are in the order in which they were inserted, and so are the setbacks.
+  claim if succeeds {
+    @is_in_order(result.bumped) and @lists_in_order(result.set_back)
+  }
+
+  // A command never runs unless all of its essential followers run.
+  claim if succeeds {
+    every id: Id<T> {
+      if @is_essential(id)
+          and @get(id)?.tag is some(:after(anchor, _))
+          and (any placed in result.placed { placed.id == anchor }) {
+        any placed in result.placed { placed.id == id }
+      }
+    }
+  }
+
+  claim if succeeds {
+    every id: Id<T> { not result.round(self).has_failed(id) }
+  }
+
+  claim if succeeds { @allows(setbacks_of(result.set_back)) }
+  claim if succeeds and (every id: Id<T> { not @is_essential(id) }) { result.set_back.is_empty() }
 
   // The lookup's answers decide who gets each tick.
   claim if succeeds {
@@ -84,37 +104,73 @@ pub fn Queue.resolve<T: Owned + Copy, E>(
 
   claim if succeeds {
     every answers: Answers<T> {
-      if were_given(answers) { are_all_won(self, ticks_of(result.placed), answers) }
+      if were_given(answers) { result.round(self).is_decided_by(answers) }
     }
   }
 
-  claim if succeeds { wastes_no_tick(self, ticks_of(result.placed)) }
+  claim if succeeds { result.round(self).is_possible() }
 
-  // The lookup is only asked about two commands that could both take the tick in question.
+  // The setbacks are just those that the earlier rounds called for, and the lookup is only asked
+  // about two commands that could both take the tick in question.
   claim if succeeds {
-    every ask<T>(challenger, holder, tick, _) returned _ {
-      result.contest(self, tick).are_rivals(challenger, holder)
+    any earlier: Rounds<T> {
+      @goes_through(earlier.list, setbacks_of(result.set_back))
+        and follow_the_lookup(earlier.list)
+        and account_for_the_questions(earlier.list + [result.round(self)])
     }
   }
 
   essentials = @essentials()
   var setbacks = Map<Id<T>, SetBack<T>>()
+  spec var earlier = Rounds<T> { list: [] }
   loop {
+    invariant @allows(SpecMap.of(setbacks)) and @goes_through(earlier.list, SpecMap.of(setbacks))
+    invariant follow_the_lookup(earlier.list) and account_for_the_questions(earlier.list)
+    decreases @setbacks_left(SpecMap.of(setbacks))
+
     sweep = Sweep.run(self, setbacks, outranks)
+    proof finished_sweep_is_possible(sweep, sweep.round())
+    proof finished_sweep_can_be_judged(sweep)
     broken = sweep.broken(essentials)
-    if broken.is_empty() { return sweep.timeline() }
+    if broken.is_empty() {
+      timeline = Timeline {
+        placed: sweep.placed(),
+        bumped: sweep.bumped(),
+        set_back: sweep.listed_setbacks(),
+      }
+
+      proof placements_obey_tags(sweep, timeline)
+      proof reasons_are_true(sweep, timeline)
+      proof timeline_has_the_ticks(sweep, timeline)
+      proof rivals_stay_rivals(sweep.round(), timeline.round(self), sweep.tick)
+      proof finished_sweep_is_possible(sweep, timeline.round(self))
+      proof same_ticks_same_wins(sweep.round(), timeline.round(self))
+      proof same_setbacks_same_rounds(
+        self,
+        earlier.list,
+        SpecMap.of(sweep.setbacks),
+        setbacks_of(timeline.set_back),
+      )
+      prove follow_the_lookup(earlier.list)
+      prove account_for_the_questions(earlier.list + [timeline.round(self)])
+      return timeline
+    }
+
     setbacks = sweep.next_setbacks(broken)
+    proof next_setbacks_are_allowed(sweep, SpecMap.of(setbacks))
+    proof setbacks_run_out(sweep.round(), SpecMap.of(setbacks))
+    proof one_more_round(earlier.list, sweep.round(), SpecMap.of(setbacks))
+    spec earlier = Rounds { list: earlier.list + [sweep.round()] }
   }
 }
 
-fn Sweep.timeline<T: Owned + Copy>(self) -> Timeline<T> {
-  var set_back = @setbacks.values()
-  set_back.sort_by(setback => @queue.command(setback.id).sequence)
-  timeline = Timeline { placed: @placed(), bumped: @bumped(), set_back }
-  proof placements_obey_tags(self, timeline)
-  proof reasons_are_true(self, timeline)
-  proof timeline_has_the_ticks(self, timeline)
-  timeline
+fn Sweep.listed_setbacks<T: Owned + Copy>(self) -> List<SetBack<T>> {
+  proved require @queue.allows(SpecMap.of(@setbacks))
+  claim @has_setbacks_of(result) and @queue.lists_in_order(result)
+
+  var report = @setbacks.values()
+  report.sort_by(setback => @queue.command(setback.id).sequence)
+  report
 }
 
 fn Sweep.placed<T: Owned + Copy>(self) -> List<Placed<T>> {
@@ -176,6 +232,15 @@ pub spec fn Queue.is_in_order(self, bumped: [Bumped<T>]) -> Bool {
   }
 }
 
+pub spec fn Queue.lists_in_order(self, set_back: [SetBack<T>]) -> Bool {
+  every j in 0..set_back.size {
+    every i in 0..j { @is_older(set_back[i].id, set_back[j].id) }
+  }
+}
+
+// The delay that's reported for a command, which is 0 if there's none, or none if it's withdrawn.
+pub spec fn Timeline.delay(self, id: Id<T>) -> Int? { delay_of(setbacks_of(@set_back), id) }
+
 // True if the command is tagged for `tick`, directly or by where this timeline puts its anchor.
 pub spec fn Timeline.is_wanted(self, command: Command<T>, tick: Int) -> Bool {
   match command.tag {
@@ -184,13 +249,15 @@ pub spec fn Timeline.is_wanted(self, command: Command<T>, tick: Int) -> Bool {
   }
 }
 
-// True if `tick` is the one that the command is tagged for, or at most its slack later, and it has
-// only passed over ticks that are taken.
-pub spec fn Timeline.obeys_tag(self, command: Command<T>, tick: Int) -> Bool {
+// True if `tick` is the one that the command is tagged for, or at most its slack later, and after
+// its delay it has only passed over ticks that are taken.
+pub spec fn Timeline.obeys_tag(self, id: Id<T>, command: Command<T>, tick: Int) -> Bool {
+  delay = @delay(id) else return false
   match command.tag {
-    :at(wanted) => @is_first_free(tick, wanted, command.slack)
-    :after(id, offset) => any anchor in @placed {
-      anchor.id == id and @is_first_free(tick, anchor.tick + offset, command.slack)
+    :at(tagged) => @is_first_free(tick, tagged + delay, command.slack - delay)
+    :after(anchor_id, offset) => any anchor in @placed {
+      anchor.id == anchor_id
+        and @is_first_free(tick, anchor.tick + offset + delay, command.slack - delay)
     }
   }
 }
@@ -202,21 +269,26 @@ pub spec fn Timeline.is_first_free(self, tick: Int, wanted: Int, slack: Int) -> 
 // True if the reason that's given for bumping the command is so.
 pub spec fn Timeline.bears_out(
   self,
-  reason: Reason<T>,
+  entry: Bumped<T>,
   command: Command<T>,
   queue: Queue<T>,
 ) -> Bool {
-  match reason {
-    :no_free_tick(wanted, holder) => @is_wanted(command, wanted)
+  delay = @delay(entry.id) else return entry.reason is :withdrawn
+  match entry.reason {
+    :no_free_tick(wanted, holder) => @is_wanted(command, wanted - delay)
       and @places(holder, wanted)
-      and @is_full(wanted, wanted + command.slack)
+      and @is_full(wanted, wanted + command.slack - delay)
     :anchor_bumped(id) => command.tag is :after(anchor, _)
       and anchor == id
       and any bumped in @bumped { bumped.id == id }
     :anchor_deleted => command.tag is :after(anchor, _) and queue.get(anchor) is none
-    :past_end_of_clock => command.tag is :after(id, offset)
-      and any anchor in @placed { anchor.id == id and anchor.tick + offset > Int.max_value() }
-    :withdrawn => any setback in @set_back { setback.is_withdrawn }
+    :past_end_of_clock => match command.tag {
+      :at(tagged) => tagged + delay > Int.max_value()
+      :after(id, offset) => any anchor in @placed {
+        anchor.id == id and anchor.tick + offset + delay > Int.max_value()
+      }
+    }
+    :withdrawn => false
   }
 }
 

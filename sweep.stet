@@ -38,31 +38,46 @@ fn Sweep.run<T: Owned, E>(
   take setbacks: Map<Id<T>, SetBack<T>>,
   outranks: readonly fn(T, T, Tick) -> Bool fails E,
 ) -> Sweep<T> fails E {
+  proved require queue.allows(SpecMap.of(setbacks))
+  claim if succeeds {
+    identical(result.queue, queue) and identical(result.setbacks, old setbacks)
+  }
+
+  claim if succeeds { result.is_sound() and result.is_finished() }
+  claim if succeeds { asked_only_about_rivals(result.round(), result.tick) }
+  claim if succeeds {
+    every answers: Answers<T> {
+      if were_given(answers) { result.round().is_decided_by(answers) }
+    }
+  }
+
   var sweep = Sweep.start(queue, setbacks)
   while sweep.find_next_contest() {
     // The claims about slots and reasons follow from this, whichever command wins each contest.
     invariant sweep.is_sound() and sweep.misses_nothing() and sweep.keeps_tie_order()
-    invariant asked_only_about_rivals(queue, SpecMap.of(sweep.ticks), sweep.tick)
+    invariant asked_only_about_rivals(sweep.round(), sweep.tick)
     invariant every answers: Answers<T> {
-      if were_given(answers) { are_all_won(queue, SpecMap.of(sweep.ticks), answers) }
+      if were_given(answers) { sweep.round().is_decided_by(answers) }
     }
 
     decreases Int.max_value() - sweep.tick + Int(not sweep.holders.has(sweep.tick))
 
-    spec before = SpecMap.of(sweep.ticks)
+    spec before = sweep.round()
     proof waiting_has_the_bids(sweep)
     winner = sweep.winner(outranks)
     spec id = sweep.waiting[winner].id
     sweep.award(winner)
-    proof award_adds_a_win(queue, before, SpecMap.of(sweep.ticks), id, sweep.tick)
-    proof rivals_stay_rivals(queue, before, SpecMap.of(sweep.ticks), sweep.tick)
+    proof award_adds_a_win(before, sweep.round(), id, sweep.tick)
+    proof rivals_stay_rivals(before, sweep.round(), sweep.tick)
   }
 
   sweep
 }
 
 fn Sweep.start(queue: Queue<T>, take setbacks: Map<Id<T>, SetBack<T>>) -> Sweep<T> {
-  claim identical(result.queue, queue) and result.is_sound() and result.misses_nothing()
+  proved require queue.allows(SpecMap.of(setbacks))
+  claim identical(result.queue, queue) and identical(result.setbacks, old setbacks)
+  claim result.is_sound() and result.misses_nothing()
   claim result.keeps_tie_order() and result.ticks.is_empty()
 
   var sweep = Sweep<T> { queue, setbacks, tick: queue.horizon }

@@ -20,11 +20,22 @@ spec fn placed_before(ticks: SpecMap<Id<Text>, Tick>, id: Id<Text>, tick: Int) -
   if ticks.get(id) is some(placed) and placed < tick { placed } else { none }
 }
 
+spec fn have_same_delays(
+  twins: Twins,
+  a: SpecMap<Id<Text>, SetBack<Text>>,
+  b: SpecMap<Id<Text>, SetBack<Text>>,
+) -> Bool {
+  every x: Id<Text> {
+    if twins.a.get(x) is not none { delay_of(a, x) == delay_of(b, twins.of(x)) }
+  }
+}
+
 spec fn are_twin_contests(twins: Twins, a: Contest<Text>, b: Contest<Text>) -> Bool {
   twins.hold_the_same()
     and identical(a.queue, twins.a)
     and identical(b.queue, twins.b)
     and a.tick == b.tick
+    and have_same_delays(twins, a.setbacks, b.setbacks)
     and (every id, _ in a.ticks { twins.a.get(id) is not none })
     and (every id, _ in b.ticks { twins.b.get(id) is not none })
     and agree_before(twins, a.ticks, b.ticks, a.tick)
@@ -103,41 +114,40 @@ proof fn winners_are_twins(
   }
 }
 
-// All that's needed of one side's ticks.
-spec fn are_decided_by(
-  queue: Queue<Text>,
-  ticks: SpecMap<Id<Text>, Tick>,
-  answers: Answers<Text>,
-) -> Bool {
-  (every id, _ in ticks { queue.get(id) is not none })
-    and are_all_won(queue, ticks, answers)
-    and wastes_no_tick(queue, ticks)
+// All that's needed of one side's round.
+spec fn is_decided(round: Round<Text>, answers: Answers<Text>) -> Bool {
+  (every id, _ in round.ticks { round.queue.get(id) is not none })
+    and round.is_decided_by(answers)
+    and round.wastes_no_tick()
+}
+
+spec fn round_of(contest: Contest<Text>) -> Round<Text> {
+  Round { queue: contest.queue, setbacks: contest.setbacks, ticks: contest.ticks }
 }
 
 proof fn ticks_agree(
   twins: Twins,
-  a: SpecMap<Id<Text>, Tick>,
-  b: SpecMap<Id<Text>, Tick>,
+  a: Round<Text>,
+  b: Round<Text>,
   answers: Answers<Text>,
   end: Int,
 ) {
   require twins.hold_the_same() and int_min <= end <= int_max + 1
-  require are_decided_by(twins.a, a, answers) and are_decided_by(twins.b, b, answers)
+  require identical(a.queue, twins.a)
+    and identical(b.queue, twins.b)
+    and have_same_delays(twins, a.setbacks, b.setbacks)
+  require is_decided(a, answers) and is_decided(b, answers)
   decreases end - int_min
-  claim agree_before(twins, a, b, end)
+  claim agree_before(twins, a.ticks, b.ticks, end)
 
   if end > int_min {
     ticks_agree(twins, a, b, answers, end - 1)
     prove every x: Id<Text> {
-      if twins.a.get(x) is not none { (a.get(x) == end - 1) == (b.get(twins.of(x)) == end - 1) }
+      if twins.a.get(x) is not none {
+        (a.ticks.get(x) == end - 1) == (b.ticks.get(twins.of(x)) == end - 1)
+      }
     } by {
-      tick_goes_to_twins(
-        twins,
-        Contest { queue: twins.a, ticks: a, tick: end - 1 },
-        Contest { queue: twins.b, ticks: b, tick: end - 1 },
-        x,
-        answers,
-      )
+      tick_goes_to_twins(twins, a.contest(end - 1), b.contest(end - 1), x, answers)
     }
   }
 }
@@ -150,7 +160,7 @@ proof fn tick_goes_to_twins(
   answers: Answers<Text>,
 ) {
   require are_twin_contests(twins, a, b) and twins.a.get(x) is not none
-  require are_decided_by(a.queue, a.ticks, answers) and are_decided_by(b.queue, b.ticks, answers)
+  require is_decided(round_of(a), answers) and is_decided(round_of(b), answers)
   claim (a.ticks.get(x) == a.tick) == (b.ticks.get(twins.of(x)) == b.tick)
 
   twins_bid_alike(twins, a, b)
@@ -191,10 +201,11 @@ spec fn is_resolution(queue: Queue<Text>, timeline: Timeline<Text>) -> Bool {
     and (every bumped in timeline.bumped {
       queue.get(bumped.id) is some(command)
         and command.payload == bumped.payload
-        and timeline.bears_out(bumped.reason, command, queue)
+        and timeline.bears_out(bumped, command, queue)
     })
     and queue.is_in_order(timeline.bumped)
-    and wastes_no_tick(queue, ticks)
+    and queue.lists_in_order(timeline.set_back)
+    and queue.allows(setbacks_of(timeline.set_back))
 }
 
 spec fn have_same_ticks(twins: Twins, first: Timeline<Text>, second: Timeline<Text>) -> Bool {
@@ -249,6 +260,7 @@ proof fn bumps_pair_up(twins: Twins, first: Timeline<Text>, second: Timeline<Tex
 
 proof fn reasons_pair_up(twins: Twins, first: Timeline<Text>, second: Timeline<Text>, i: Int) {
   require have_same_ticks(twins, first, second)
+  require have_same_delays(twins, setbacks_of(first.set_back), setbacks_of(second.set_back))
   require 0 <= i < min(first.bumped.size, second.bumped.size)
   require twins.are(first.bumped[i].id, second.bumped[i].id)
   claim twins.are_same_reason(first.bumped[i].reason, second.bumped[i].reason)
@@ -257,25 +269,46 @@ proof fn reasons_pair_up(twins: Twins, first: Timeline<Text>, second: Timeline<T
   bumped_is_the_rest(twins.b, second)
 }
 
-proof fn twins_resolve_alike(
-  twins: Twins,
-  first: Timeline<Text>,
-  second: Timeline<Text>,
-  answers: Answers<Text>,
-) {
-  require twins.hold_the_same() and is_resolution(twins.a, first) and is_resolution(twins.b, second)
-  require are_all_won(twins.a, ticks_of(first.placed), answers)
-  require are_all_won(twins.b, ticks_of(second.placed), answers)
+proof fn setbacks_pair_up(twins: Twins, first: Timeline<Text>, second: Timeline<Text>) {
+  require twins.hold_the_same()
+  require twins.a.lists_in_order(first.set_back) and twins.a.allows(setbacks_of(first.set_back))
+  require twins.b.lists_in_order(second.set_back) and twins.b.allows(setbacks_of(second.set_back))
+  require have_same_setbacks(twins, setbacks_of(first.set_back), setbacks_of(second.set_back))
+  claim first.set_back.size == second.set_back.size
+  claim every i, setback in first.set_back { twins.are_same_setback(setback, second.set_back[i]) }
+
+  each_is_listed_once(twins.a, first.set_back)
+  each_is_listed_once(twins.b, second.set_back)
+  spec xs = first.set_back.map(setback => twins.of(setback.id))
+  spec ys = second.set_back.map(setback => setback.id)
+  prove every x in xs { ys.has(x) }
+  prove every y in ys { xs.has(y) }
+  same_members_sorted(xs, ys, (y, z) => twins.b.is_older(y, z))
+}
+
+proof fn each_is_listed_once(queue: Queue<Text>, list: [SetBack<Text>]) {
+  require queue.lists_in_order(list)
+  claim every setback in list { identical(setbacks_of(list).get(setback.id), some(setback)) }
+}
+
+proof fn twins_resolve_alike(twins: Twins, first: Timeline<Text>, second: Timeline<Text>) {
+  require have_same_ticks(twins, first, second)
+  require have_same_setbacks(twins, setbacks_of(first.set_back), setbacks_of(second.set_back))
   claim twins.are_alike(first, second)
 
-  ticks_agree(twins, ticks_of(first.placed), ticks_of(second.placed), answers, int_max + 1)
   placements_pair_up(twins, first, second)
   bumps_pair_up(twins, first, second)
+  setbacks_pair_up(twins, first, second)
   prove every i in 0..first.bumped.size {
     twins.are_same_reason(first.bumped[i].reason, second.bumped[i].reason)
   } by {
     reasons_pair_up(twins, first, second, i)
   }
+}
+
+// True if these answers decide the timeline's round, and some rounds that lead up to it.
+spec fn comes_of(queue: Queue<Text>, timeline: Timeline<Text>, answers: Answers<Text>) -> Bool {
+  any earlier: Rounds<Text> { is_history(earlier.list, timeline.round(queue), answers) }
 }
 
 proof fn resolutions_are_alike(
@@ -288,12 +321,29 @@ proof fn resolutions_are_alike(
   claim every pairs: SpecMap<Id<Text>, Id<Text>> {
     every answers: Answers<Text> {
       if Twins { a, b, pairs }.hold_the_same()
-          and are_all_won(a, ticks_of(first.placed), answers)
-          and are_all_won(b, ticks_of(second.placed), answers) {
+          and comes_of(a, first, answers)
+          and comes_of(b, second, answers) {
         Twins { a, b, pairs }.are_alike(first, second)
       }
     }
   } by {
-    twins_resolve_alike(Twins { a, b, pairs }, first, second, answers)
+    prove every xs: Rounds<Text> {
+      every ys: Rounds<Text> {
+        if is_history(xs.list, first.round(a), answers)
+            and is_history(ys.list, second.round(b), answers) {
+          Twins { a, b, pairs }.are_alike(first, second)
+        }
+      }
+    } by {
+      last_rounds_are_twins(
+        Twins { a, b, pairs },
+        xs.list,
+        first.round(a),
+        ys.list,
+        second.round(b),
+        answers,
+      )
+      twins_resolve_alike(Twins { a, b, pairs }, first, second)
+    }
   }
 }

@@ -2,9 +2,11 @@
 
 part of cmdqueue
 
-spec fn Sweep.contest(self, tick: Tick) -> Contest<T> {
-  Contest { queue: @queue, ticks: SpecMap.of(@ticks), tick }
+spec fn Sweep.round(self) -> Round<T> {
+  Round { queue: @queue, setbacks: SpecMap.of(@setbacks), ticks: SpecMap.of(@ticks) }
 }
+
+spec fn Sweep.contest(self, tick: Tick) -> Contest<T> { @round().contest(tick) }
 
 // Nobody who could take this tick is still in `upcoming`.
 spec fn Sweep.has_called_up_all(self) -> Bool {
@@ -77,6 +79,7 @@ proof fn entrants_are_rivals<T: Owned>(contest: Contest<T>, a: Id<T>, b: Id<T>) 
 spec fn Contest.has_same_past(self, other: Contest<T>) -> Bool {
   identical(@queue, other.queue)
     and @tick == other.tick
+    and (every id: Id<T> { delay_of(@setbacks, id) == delay_of(other.setbacks, id) })
     and every id: Id<T> { @earlier_tick(id) == other.earlier_tick(id) }
 }
 
@@ -87,48 +90,34 @@ proof fn only_the_past_matters<T: Owned>(a: Contest<T>, b: Contest<T>) {
 }
 
 // Each question so far was about rivals for a tick that's no later than `last`.
-spec fn asked_only_about_rivals<T: Owned>(
-  queue: Queue<T>,
-  ticks: SpecMap<Id<T>, Tick>,
-  last: Tick,
-) -> Bool {
+spec fn asked_only_about_rivals<T: Owned>(round: Round<T>, last: Tick) -> Bool {
   every ask<T>(challenger, holder, tick, _) returned _ {
-    tick <= last and Contest { queue, ticks, tick }.are_rivals(challenger, holder)
+    tick <= last and round.contest(tick).are_rivals(challenger, holder)
   }
 }
 
-proof fn rivals_stay_rivals<T: Owned>(
-  queue: Queue<T>,
-  before: SpecMap<Id<T>, Tick>,
-  after: SpecMap<Id<T>, Tick>,
-  last: Tick,
-) {
+proof fn rivals_stay_rivals<T: Owned>(before: Round<T>, after: Round<T>, last: Tick) {
   require agree_before(before, after, last)
   claim every tick: Tick {
     every challenger: T {
       every holder: T {
-        if tick <= last and Contest { queue, ticks: before, tick }.are_rivals(challenger, holder) {
-          Contest { queue, ticks: after, tick }.are_rivals(challenger, holder)
+        if tick <= last and before.contest(tick).are_rivals(challenger, holder) {
+          after.contest(tick).are_rivals(challenger, holder)
         }
       }
     }
   } by {
     if tick <= last {
-      only_the_past_matters(
-        Contest { queue, ticks: before, tick },
-        Contest { queue, ticks: after, tick },
-      )
+      only_the_past_matters(before.contest(tick), after.contest(tick))
     }
   }
 }
 
-spec fn agree_before<T: Owned>(
-  a: SpecMap<Id<T>, Tick>,
-  b: SpecMap<Id<T>, Tick>,
-  last: Tick,
-) -> Bool {
-  (every id, tick in a { tick >= last or b.get(id) == tick })
-    and every id, tick in b { tick >= last or a.get(id) == tick }
+spec fn agree_before<T: Owned>(a: Round<T>, b: Round<T>, last: Tick) -> Bool {
+  identical(a.queue, b.queue)
+    and (every id: Id<T> { delay_of(a.setbacks, id) == delay_of(b.setbacks, id) })
+    and (every id, tick in a.ticks { tick >= last or b.ticks.get(id) == tick })
+    and every id, tick in b.ticks { tick >= last or a.ticks.get(id) == tick }
 }
 
 proof fn same_past_same_winner<T: Owned>(
@@ -143,73 +132,60 @@ proof fn same_past_same_winner<T: Owned>(
   only_the_past_matters(a, b)
 }
 
-proof fn wins_stand<T: Owned>(
-  queue: Queue<T>,
-  before: SpecMap<Id<T>, Tick>,
-  after: SpecMap<Id<T>, Tick>,
-  last: Tick,
-) {
+proof fn wins_stand<T: Owned>(before: Round<T>, after: Round<T>, last: Tick) {
   require agree_before(before, after, last)
   claim every answers: Answers<T> {
     every id: Id<T> {
       every tick: Tick {
-        if tick <= last and Contest { queue, ticks: before, tick }.is_won_by(id, answers) {
-          Contest { queue, ticks: after, tick }.is_won_by(id, answers)
+        if tick <= last and before.contest(tick).is_won_by(id, answers) {
+          after.contest(tick).is_won_by(id, answers)
         }
       }
     }
   } by {
     if tick <= last {
-      same_past_same_winner(
-        Contest { queue, ticks: before, tick },
-        Contest { queue, ticks: after, tick },
-        id,
-        answers,
-      )
+      same_past_same_winner(before.contest(tick), after.contest(tick), id, answers)
     }
   }
 }
 
-proof fn award_adds_a_win<T: Owned>(
-  queue: Queue<T>,
-  before: SpecMap<Id<T>, Tick>,
-  after: SpecMap<Id<T>, Tick>,
-  winner: Id<T>,
-  tick: Tick,
-) {
-  require not before.has(winner) and every _, earlier in before { earlier <= tick }
+proof fn award_adds_a_win<T: Owned>(before: Round<T>, after: Round<T>, winner: Id<T>, tick: Tick) {
+  require identical(before.queue, after.queue) and identical(before.setbacks, after.setbacks)
+  require not before.ticks.has(winner) and every _, earlier in before.ticks { earlier <= tick }
   require every id: Id<T> {
-    after.get(id) == if id == winner { some(tick) } else { before.get(id) }
+    after.ticks.get(id) == if id == winner { some(tick) } else { before.ticks.get(id) }
   }
 
   claim agree_before(before, after, tick)
   claim every answers: Answers<T> {
-    if are_all_won(queue, before, answers)
-        and Contest { queue, ticks: before, tick }.is_won_by(winner, answers) {
-      are_all_won(queue, after, answers)
+    if before.is_decided_by(answers) and before.contest(tick).is_won_by(winner, answers) {
+      after.is_decided_by(answers)
     }
   }
 
-  wins_stand(queue, before, after, tick)
+  wins_stand(before, after, tick)
 }
 
-proof fn same_ticks_same_wins<T: Owned>(
-  queue: Queue<T>,
-  a: SpecMap<Id<T>, Tick>,
-  b: SpecMap<Id<T>, Tick>,
-) {
-  require every id: Id<T> { a.get(id) == b.get(id) }
+// True if the rounds differ at most in the order of their maps.
+spec fn Round.is_like(self, other: Round<T>) -> Bool {
+  identical(@queue, other.queue)
+    and (every id: Id<T> { identical(@setbacks.get(id), other.setbacks.get(id)) })
+    and every id: Id<T> { @ticks.get(id) == other.ticks.get(id) }
+}
+
+proof fn same_ticks_same_wins<T: Owned>(a: Round<T>, b: Round<T>) {
+  require a.is_like(b)
   claim every answers: Answers<T> {
-    if are_all_won(queue, a, answers) { are_all_won(queue, b, answers) }
+    if a.is_decided_by(answers) { b.is_decided_by(answers) }
   }
 
-  wins_stand(queue, a, b, Int.max_value())
+  wins_stand(a, b, Int.max_value())
 }
 
-proof fn finished_sweep_wastes_no_tick<T: Owned>(sweep: Sweep<T>, ticks: SpecMap<Id<T>, Tick>) {
+proof fn finished_sweep_is_possible<T: Owned>(sweep: Sweep<T>, round: Round<T>) {
   require sweep.maps_agree() and sweep.placements_are_sound() and sweep.is_finished()
-  require every id: Id<T> { ticks.get(id) == sweep.ticks.get(id) }
-  claim wastes_no_tick(sweep.queue, ticks)
+  require sweep.round().is_like(round)
+  claim round.is_possible()
 }
 
 proof fn timeline_has_the_ticks<T: Owned>(sweep: Sweep<T>, timeline: Timeline<T>) {

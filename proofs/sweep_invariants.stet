@@ -4,14 +4,23 @@ part of cmdqueue
 
 spec fn Sweep.is_sound(self) -> Bool {
   @tick >= @queue.horizon
+    and @delays_fit()
     and @maps_agree()
     and @placements_are_sound()
     and @contenders_are_sound()
     and @lists_only_followers()
 }
 
-// The tick that a command is tagged for, once its anchor has been placed.
-spec fn wanted_tick<T: Owned>(queue: Queue<T>, ticks: Map<Id<T>, Tick>, id: Id<T>) -> Int? {
+spec fn Sweep.delays_fit(self) -> Bool {
+  every id, setback in @setbacks {
+    @queue.commands.get(id) is some(command) and setback.delay <= command.slack
+  }
+}
+
+spec fn Sweep.delay(self, id: Id<T>) -> Int? { delay_of(SpecMap.of(@setbacks), id) }
+
+// The tick that a command is tagged for, before any delay, once its anchor has been placed.
+spec fn tagged_tick<T: Owned>(queue: Queue<T>, ticks: Map<Id<T>, Tick>, id: Id<T>) -> Int? {
   match try queue.commands.get(id)?.tag {
     :at(tick) => tick
     :after(anchor, offset) => (try ticks.get(anchor)) + offset
@@ -30,9 +39,11 @@ spec fn Sweep.maps_agree(self) -> Bool {
 spec fn Sweep.placements_are_sound(self) -> Bool {
   every id, tick in @ticks {
     @queue.commands.get(id) is some(command)
-      and wanted_tick(@queue, @ticks, id) is some(wanted)
-      and @queue.horizon <= wanted <= tick <= wanted + command.slack
-      and is_taken(@holders, wanted, tick - 1)
+      and next_link(@queue.commands, id) != id
+      and tagged_tick(@queue, @ticks, id) is some(tagged)
+      and @delay(id) is some(delay)
+      and @queue.horizon <= tagged + delay <= tick <= tagged + command.slack
+      and is_taken(@holders, tagged + delay, tick - 1)
   }
 }
 
@@ -44,19 +55,25 @@ spec fn Sweep.entries(self, id: Id<T>) -> Int {
 
 spec fn Sweep.contenders_are_sound(self) -> Bool {
   (every id: Id<T> { @entries(id) <= 1 })
-    and (every contender in @upcoming.items() { contender.is_sound(@queue, @ticks) })
+    and (every contender in @upcoming.items() { contender.is_sound(@queue, @setbacks, @ticks) })
     and every contender in @waiting {
-      contender.is_sound(@queue, @ticks) and contender.wanted <= @tick
+      contender.is_sound(@queue, @setbacks, @ticks) and contender.wanted <= @tick
     }
 }
 
-spec fn Contender.is_sound(self, queue: Queue<T>, ticks: Map<Id<T>, Tick>) -> Bool {
+spec fn Contender.is_sound(
+  self,
+  queue: Queue<T>,
+  setbacks: Map<Id<T>, SetBack<T>>,
+  ticks: Map<Id<T>, Tick>,
+) -> Bool {
   queue.commands.get(@id) is some(command)
     and not ticks.has(@id)
-    and wanted_tick(queue, ticks, @id) is some(wanted)
-    and queue.horizon <= wanted
-    and wanted == @wanted
-    and @last == min(wanted + command.slack, Int.max_value())
+    and tagged_tick(queue, ticks, @id) is some(tagged)
+    and delay_of(SpecMap.of(setbacks), @id) is some(delay)
+    and @wanted == tagged + delay
+    and queue.horizon <= @wanted <= @last
+    and @last == min(tagged + command.slack, Int.max_value())
 }
 
 spec fn Sweep.lists_only_followers(self) -> Bool {
@@ -105,8 +122,9 @@ spec fn Sweep.accounts_for(self, id: Id<T>) -> Bool { @entries(id) > 0 or @is_se
 // True if the command has a tick, or wants none so far, or has no free one left.
 spec fn Sweep.is_settled(self, id: Id<T>) -> Bool {
   command = @queue.commands.get(id) else return true
-  wanted = wanted_tick(@queue, @ticks, id) else return true
-  @ticks.has(id) or is_taken(@holders, wanted, wanted + command.slack)
+  tagged = tagged_tick(@queue, @ticks, id) else return true
+  delay = @delay(id) else return true
+  @ticks.has(id) or is_taken(@holders, tagged + delay, tagged + command.slack)
 }
 
 spec fn Sweep.lists_as_follower(self, id: Id<T>) -> Bool {

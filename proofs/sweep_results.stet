@@ -23,22 +23,29 @@ spec fn Sweep.is_reported_by(self, report: [Bumped<T>]) -> Bool {
   }) and every bumped in report { @explains(bumped) }
 }
 
+spec fn Sweep.has_setbacks_of(self, list: [SetBack<T>]) -> Bool {
+  every id: Id<T> {
+    identical(setbacks_of(list).get(id), SpecMap.of(@setbacks).get(id))
+  }
+}
+
 spec fn Sweep.explains(self, bumped: Bumped<T>) -> Bool {
   command = @queue.get(bumped.id) else return false
+  delay = @delay(bumped.id)
+    else return identical(bumped.payload, command.payload) and bumped.reason is :withdrawn
   identical(bumped.payload, command.payload) and match bumped.reason {
-    :no_free_tick(tick, holder) => wanted_tick(@queue, @ticks, bumped.id) is some(wanted)
-      and wanted == tick
+    :no_free_tick(tick, holder) => tagged_tick(@queue, @ticks, bumped.id) is some(tagged)
+      and tagged + delay == tick
       and @holders.get(tick) == holder
-      and is_taken(@holders, tick, tick + command.slack)
+      and is_taken(@holders, tick, tagged + command.slack)
     :anchor_bumped(id) => command.tag is :after(anchor, _)
       and anchor == id
       and @queue.commands.has(id)
       and not @ticks.has(id)
     :anchor_deleted => command.tag is :after(anchor, _) and not @queue.commands.has(anchor)
-    :past_end_of_clock => command.tag is :after(anchor, offset)
-      and @ticks.get(anchor) is some(tick)
-      and tick + offset > Int.max_value()
-    :withdrawn => @setbacks.get(bumped.id)?.is_withdrawn == true
+    :past_end_of_clock =>
+      tagged_tick(@queue, @ticks, bumped.id) is some(tagged) and tagged + delay > Int.max_value()
+    :withdrawn => false
   }
 }
 
@@ -49,12 +56,15 @@ proof fn taken_is_full<T: Owned>(sweep: Sweep<T>, timeline: Timeline<T>, first: 
 
 proof fn placements_obey_tags<T: Owned>(sweep: Sweep<T>, timeline: Timeline<T>) {
   require sweep.is_sound() and sweep.is_listed_by(timeline.placed)
+  require sweep.has_setbacks_of(timeline.set_back)
   claim every placed in timeline.placed {
-    sweep.queue.get(placed.id) is some(command) and timeline.obeys_tag(command, placed.tick)
+    sweep.queue.get(placed.id) is some(command)
+      and timeline.obeys_tag(placed.id, command, placed.tick)
   }
 
   prove every placed in timeline.placed {
-    sweep.queue.get(placed.id) is some(command) and timeline.obeys_tag(command, placed.tick)
+    sweep.queue.get(placed.id) is some(command)
+      and timeline.obeys_tag(placed.id, command, placed.tick)
   } by {
     placement_obeys_tag(sweep, timeline, placed.id, placed.tick)
   }
@@ -67,10 +77,11 @@ proof fn placement_obeys_tag<T: Owned>(
   tick: Tick,
 ) {
   require sweep.is_sound() and sweep.is_listed_by(timeline.placed) and sweep.ticks.get(id) == tick
-  claim sweep.queue.get(id) is some(command) and timeline.obeys_tag(command, tick)
+  require sweep.has_setbacks_of(timeline.set_back)
+  claim sweep.queue.get(id) is some(command) and timeline.obeys_tag(id, command, tick)
 
-  if wanted_tick(sweep.queue, sweep.ticks, id) is some(wanted) {
-    taken_is_full(sweep, timeline, wanted, tick - 1)
+  if tagged_tick(sweep.queue, sweep.ticks, id) is some(tagged) and sweep.delay(id) is some(delay) {
+    taken_is_full(sweep, timeline, tagged + delay, tick - 1)
   }
 }
 
@@ -78,9 +89,9 @@ proof fn reasons_are_true<T: Owned>(sweep: Sweep<T>, timeline: Timeline<T>) {
   require sweep.maps_agree()
     and sweep.is_listed_by(timeline.placed)
     and sweep.is_reported_by(timeline.bumped)
+    and sweep.has_setbacks_of(timeline.set_back)
   claim every bumped in timeline.bumped {
-    sweep.queue.get(bumped.id) is some(command)
-      and timeline.bears_out(bumped.reason, command, sweep.queue)
+    sweep.queue.get(bumped.id) is some(command) and timeline.bears_out(bumped, command, sweep.queue)
   } by {
     reason_is_true(sweep, timeline, bumped)
   }
@@ -90,7 +101,8 @@ proof fn reason_is_true<T: Owned>(sweep: Sweep<T>, timeline: Timeline<T>, bumped
   require sweep.maps_agree()
     and sweep.is_listed_by(timeline.placed)
     and sweep.is_reported_by(timeline.bumped)
+    and sweep.has_setbacks_of(timeline.set_back)
     and sweep.explains(bumped)
   claim sweep.queue.get(bumped.id) is some(command)
-    and timeline.bears_out(bumped.reason, command, sweep.queue)
+    and timeline.bears_out(bumped, command, sweep.queue)
 }

@@ -1,0 +1,140 @@
+// Why activities.stet judges a round as rounds.stet describes. None of this is compiled.
+
+part of cmdqueue
+
+// All that judging needs of a finished sweep.
+spec fn Sweep.can_be_judged(self) -> Bool {
+  @maps_agree()
+    and @anchors_come_first()
+    and @queue.allows(SpecMap.of(@setbacks))
+    and (every id, _ in @ticks {
+      @queue.commands.has(id) and @round().wanted(id) is some(wanted) and wanted <= Int.max_value()
+    })
+    and every id: Id<T> {
+      if @round().has_failed(id)
+          and @round().wanted(id) is some(wanted)
+          and wanted <= Int.max_value() {
+        @holders.has(wanted)
+      }
+    }
+}
+
+spec fn Sweep.anchors_come_first(self) -> Bool {
+  every id, tick in @ticks {
+    if next_link(@queue.commands, id) is some(anchor) {
+      @ticks.get(anchor) is some(earlier) and earlier < tick
+    }
+  }
+}
+
+proof fn finished_sweep_can_be_judged<T: Owned>(sweep: Sweep<T>) {
+  require sweep.maps_agree() and sweep.placements_are_sound() and sweep.is_finished()
+  require sweep.queue.allows(SpecMap.of(sweep.setbacks))
+  claim sweep.can_be_judged()
+
+  prove every id: Id<T> {
+    if sweep.round().has_failed(id)
+        and sweep.round().wanted(id) is some(wanted)
+        and wanted <= Int.max_value() {
+      sweep.holders.has(wanted)
+    }
+  } by {
+    prove sweep.is_settled(id)
+    prove sweep.delay(id) == 0
+  }
+}
+
+spec fn Queue.lists_essentials(self, ids: [Id<T>]) -> Bool {
+  (every id: Id<T> { ids.has(id) == @is_essential(id) }) and every j in 0..ids.size {
+    every i in 0..j { @is_older(ids[i], ids[j]) }
+  }
+}
+
+spec fn Round.is_summed_up_by(self, broken: Broken<T>) -> Bool {
+  (every head, failed in broken {
+    not failed.is_empty()
+      and @is_first_to_break(failed[0], head)
+      and every id in failed { @breaks(id, head) }
+  })
+    and every id: Id<T> {
+      if @has_failed(id) { broken.get(@head_of(id)) is some(failed) and failed.has(id) }
+    }
+}
+
+proof fn broken_heads_are_listed<T: Owned>(round: Round<T>, broken: Broken<T>) {
+  require round.is_summed_up_by(broken)
+  claim every head: Id<T> { broken.has(head) == round.is_broken(head) }
+  claim every head, _ in broken { round.ticks.has(head) }
+}
+
+spec fn Round.nearest_broken(self, id: Id<T>) -> Id<T>? {
+  decreases @time(id) - Int.min_value()
+  claim if result is some(head) { @time(head) <= @time(id) }
+
+  if @is_broken(id) { id } else { @nearest_broken(try @placed_anchor(id)) }
+}
+
+proof fn nearest_tells_unsettled<T: Owned>(round: Round<T>, id: Id<T>, judged: Id<T>) {
+  decreases round.time(id) - Int.min_value()
+  claim round.is_unsettled(id, judged)
+    == (round.nearest_broken(id) is some(head)
+      and (head != judged or round.is_unsettled(judged, judged)))
+
+  if round.placed_anchor(id) is some(anchor) { nearest_tells_unsettled(round, anchor, judged) }
+}
+
+// How many more times heads could be set back, which shows that the rounds end.
+spec fn Queue.setbacks_left(self, setbacks: SpecMap<Id<T>, SetBack<T>>) -> Int {
+  opaque
+
+  claim result >= 0
+
+  @commands.ids().sum(id => chances_left(setbacks, id))
+}
+
+spec fn chances_left<T: Owned>(setbacks: SpecMap<Id<T>, SetBack<T>>, id: Id<T>) -> Int {
+  if delay_of(setbacks, id) is some(delay) { max_delay + 1 - delay } else { 0 }
+}
+
+proof fn setbacks_run_out<T: Owned>(round: Round<T>, next: SpecMap<Id<T>, SetBack<T>>) {
+  require round.leads_to(next)
+  claim round.queue.setbacks_left(next) < round.queue.setbacks_left(round.setbacks)
+
+  prove every id: Id<T> {
+    chances_left(next, id) + Int(round.sets_back(id)) <= chances_left(round.setbacks, id)
+  }
+
+  prove any id in round.queue.commands.ids() { round.sets_back(id) }
+}
+
+proof fn next_setbacks_are_allowed<T: Owned>(sweep: Sweep<T>, next: SpecMap<Id<T>, SetBack<T>>) {
+  require sweep.can_be_judged() and sweep.round().leads_to(next)
+  claim sweep.queue.allows(next)
+
+  prove every head: Id<T> {
+    if sweep.round().is_broken(head) {
+      sweep.ticks.has(head) and not sweep.queue.is_essential(head)
+    }
+  }
+}
+
+proof fn one_more_round<T: Owned>(
+  earlier: [Round<T>],
+  round: Round<T>,
+  next: SpecMap<Id<T>, SetBack<T>>,
+) {
+  require round.queue.goes_through(earlier, round.setbacks)
+    and round.is_possible()
+    and round.leads_to(next)
+  claim round.queue.goes_through(earlier + [round], next)
+}
+
+proof fn same_setbacks_same_rounds<T: Owned>(
+  queue: Queue<T>,
+  rounds: [Round<T>],
+  a: SpecMap<Id<T>, SetBack<T>>,
+  b: SpecMap<Id<T>, SetBack<T>>,
+) {
+  require queue.goes_through(rounds, a) and every id: Id<T> { identical(a.get(id), b.get(id)) }
+  claim queue.goes_through(rounds, b)
+}
