@@ -151,7 +151,6 @@ pub fn Queue.resolve<T: Owned + Copy, E>(
         SpecMap.of(sweep.setbacks),
         setbacks_of(timeline.set_back),
       )
-      prove follow_the_lookup(earlier.list)
       prove account_for_the_questions(earlier.list + [timeline.round(self)])
       return timeline
     }

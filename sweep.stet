@@ -56,6 +56,8 @@ fn Sweep.run<T: Owned, E>(
     // The claims about slots and reasons follow from this, whichever command wins each contest.
     invariant sweep.is_sound() and sweep.misses_nothing() and sweep.keeps_tie_order()
     invariant asked_only_about_rivals(sweep.round(), sweep.tick)
+
+    // A contest only depends on earlier ticks, so a win stands whatever is awarded after it.
     invariant every answers: Answers<T> {
       if were_given(answers) { sweep.round().is_decided_by(answers) }
     }

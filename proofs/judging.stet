@@ -31,17 +31,6 @@ proof fn finished_sweep_can_be_judged<T: Owned>(sweep: Sweep<T>) {
   require sweep.maps_agree() and sweep.placements_are_sound() and sweep.is_finished()
   require sweep.queue.allows(SpecMap.of(sweep.setbacks))
   claim sweep.can_be_judged()
-
-  prove every id: Id<T> {
-    if sweep.round().has_failed(id)
-        and sweep.round().wanted(id) is some(wanted)
-        and wanted <= Int.max_value() {
-      sweep.holders.has(wanted)
-    }
-  } by {
-    prove sweep.is_settled(id)
-    prove sweep.delay(id) == 0
-  }
 }
 
 spec fn Queue.lists_essentials(self, ids: [Id<T>]) -> Bool {
@@ -103,8 +92,6 @@ proof fn setbacks_run_out<T: Owned>(round: Round<T>, next: SpecMap<Id<T>, SetBac
   prove every id: Id<T> {
     chances_left(next, id) + Int(round.sets_back(id)) <= chances_left(round.setbacks, id)
   }
-
-  prove any id in round.queue.commands.ids() { round.sets_back(id) }
 }
 
 proof fn next_setbacks_are_allowed<T: Owned>(sweep: Sweep<T>, next: SpecMap<Id<T>, SetBack<T>>) {

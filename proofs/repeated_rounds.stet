@@ -78,7 +78,6 @@ proof fn heads_are_twins(twins: Twins, a: Round<Text>, b: Round<Text>, x: Id<Tex
   decreases a.time(x) - int_min
   claim twins.are(a.head_of(x), b.head_of(twins.of(x)))
 
-  twins_pair_off(twins, a, b)
   twins_fare_alike(twins, a, b, x)
   if a.placed_anchor(x) is some(anchor) { heads_are_twins(twins, a, b, anchor) }
 }
@@ -88,8 +87,6 @@ proof fn twins_break_alike(twins: Twins, a: Round<Text>, b: Round<Text>, head: I
   claim every x: Id<Text> {
     if twins.a.get(x) is not none { a.breaks(x, head) == b.breaks(twins.of(x), twins.of(head)) }
   } by {
-    twins_pair_off(twins, a, b)
-    twins_fare_alike(twins, a, b, x)
     heads_are_twins(twins, a, b, x)
   }
 
@@ -183,7 +180,6 @@ proof fn twins_are_set_back_alike(twins: Twins, a: Round<Text>, b: Round<Text>) 
         and a.time(x) == b.time(twins.of(x))
     }
   } by {
-    twins_fare_alike(twins, a, b, x)
     twins_break_alike(twins, a, b, x)
     twins_wait_alike(twins, a, b, x)
   }
@@ -283,6 +279,8 @@ proof fn nth_rounds_are_twins(
   nth_round_is_sound(ys, b, answers, i)
   if i > 0 {
     nth_rounds_are_twins(twins, xs, a, ys, b, answers, i - 1)
+
+    // Each side's round leads to its next one.
     nth_round_is_sound(xs, a, answers, i - 1)
     nth_round_is_sound(ys, b, answers, i - 1)
     next_rounds_start_alike(
