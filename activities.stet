@@ -42,6 +42,8 @@ fn Queue.essentials(self) -> List<Id<T>> {
   ids
 }
 
+// An essential command has failed, and so broken its activity, if its anchor is placed and it
+// isn't.
 fn Sweep.broken(self, essentials: [Id<T>]) -> Broken<T> {
   proved require @can_be_judged() and @queue.lists_essentials(essentials)
   claim @round().is_summed_up_by(result)

@@ -94,6 +94,7 @@ pub fn Queue.resolve<T: Owned + Copy, E>(
     every id: Id<T> { not result.round(self).has_failed(id) }
   }
 
+  // Only heads are set back, so with nothing marked none is.
   claim if succeeds { @allows(setbacks_of(result.set_back)) }
   claim if succeeds and (every id: Id<T> { not @is_essential(id) }) { result.set_back.is_empty() }
 

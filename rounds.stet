@@ -48,7 +48,8 @@ pub spec fn Round.contest(self, tick: Tick) -> Contest<T> {
   Contest { queue: @queue, setbacks: @setbacks, ticks: @ticks, tick }
 }
 
-// True if this is an outcome that some answers of the lookup could give.
+// What's true of a round whatever the lookup answers: each placed command has a tick of its own
+// that it could take, and no tick is wasted.
 pub spec fn Round.is_possible(self) -> Bool {
   opaque
   (every id, tick in @ticks { @contest(tick).bid(id) is not none })
@@ -175,7 +176,7 @@ pub spec fn Round.leads_to(self, next: SpecMap<Id<T>, SetBack<T>>) -> Bool {
 // An `any` over this covers lists of any length, which one over a List doesn't.
 pub spec data Rounds<T: Owned> { list: List<Round<T>> }
 
-// True if each of these rounds could happen, and they lead from no setbacks to these ones.
+// True if these rounds lead, one after another, from no setbacks to these ones.
 pub spec fn Queue.goes_through(
   self,
   rounds: [Round<T>],
@@ -187,6 +188,7 @@ pub spec fn Queue.goes_through(
     and every i, round in rounds { round.leads_to(setbacks_after(rounds, i + 1, setbacks)) }
 }
 
+// The setbacks once `count` of the rounds are over.
 pub spec fn setbacks_after<T: Owned>(
   rounds: [Round<T>],
   count: Int,

@@ -40,6 +40,21 @@ test "followers at an offset of 0 can join a crowd that was inserted after them"
   expect timeline.bumped.size == 2 * size - 1
 }
 
+// Each link heads an activity of its own, or else they're all one.
+test "a long chain is judged in one pass, however many of its followers fail" {
+  is_nested = each(false, true)
+  var queue = Queue<Int>.new(0)
+  top = queue.insert(0, :at(0))
+  var link = top
+  for _ in 0..size {
+    _ = queue.insert(0, :after(link, 0), is_essential: true)
+    link = queue.insert(0, :after(link, 1), is_essential: not is_nested)
+  }
+
+  timeline = resolve_promptly(queue)
+  expect timeline.placed.is_empty() and timeline.set_back.map(setback => setback.id) == [top]
+}
+
 // A crowd is tagged for the first tick of a run, or else spread over all of its ticks.
 data Crowd { link: Link, is_spread: Bool, patience: Patience, rank: Rank }
 
