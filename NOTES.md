@@ -4,6 +4,10 @@
 1. **When every broken activity would wait, which is the head with "the latest tick"?** We go by the
    tick that it was placed at in that round, and not by its tag. Two heads can share a tag, but not
    a tick.
+2. **Must every month with 400 setbacks resolve in seconds, however contrived?** We take it to mean
+   real loads. Activities that break each other are set back one at a time, and each round resolves
+   the whole queue. So 400 such pairs take 4 s if one delay mends each, but 140 s if each needs 50.
+   To do better, a round would have to resolve only what the last setback disturbed.
 
 ## Rules that must always hold
 1. No two commands in a timeline share a tick, and the timeline is in tick order.
@@ -39,7 +43,8 @@
 - A move keeps the command's slack, its mark, and its place in the order of inserts.
 - An edit that would leave an absolute command essential is refused for that reason only if no other
   refusal applies.
-- Bumped commands, and heads that were set back, are listed in the order in which they were inserted.
+- Bumped commands, and heads that were set back, are listed in the order in which they were
+  inserted.
 - The lookup is only asked about commands that could both take the tick in question, in that round.
   Each in turn challenges the best so far, so ranks that go round in a circle still give a timeline.
 - A bumped follower that isn't essential doesn't take its anchor with it.

@@ -14,21 +14,25 @@ data Telecommand { name: Text, rank: Int }
 fn main() {
   var queue = Queue<Telecommand>.new(horizon: 1_000)
   on = queue.insert(Telecommand { name: "camera on", rank: 1 }, :at(1_500), slack: 5)
-  _ = queue.insert(Telecommand { name: "camera off", rank: 1 }, :after(on, 90), slack: 5)
+  _ = queue.insert(Telecommand { name: "camera off", rank: 1 }, :after(on, 90), is_essential: true)
   _ = queue.insert(Telecommand { name: "trim burn", rank: 9 }, :at(1_500))
+  _ = queue.insert(Telecommand { name: "burn cutoff", rank: 9 }, :at(1_591))
   _ = queue.insert(Telecommand { name: "ping", rank: 0 }, :at(1_500))
 
   timeline = queue.resolve((challenger, holder, _tick) => challenger.rank > holder.rank)
   for placed in timeline.placed { Console.print("{placed.tick} {placed.payload.name}") }
   for bumped in timeline.bumped { Console.print("bumped: {bumped.payload.name}") }
+  for head in timeline.set_back { Console.print("set back: {head.payload.name}, by {head.delay}") }
 }
 ```
 
 ```
 1500 trim burn
-1501 camera on
-1591 camera off
+1502 camera on
+1591 burn cutoff
+1592 camera off
 bumped: ping
+set back: camera on, by 2
 ```
 
 demo/main.stet goes further, with ranks that depend on the mission's phase, a replan and refused
@@ -39,16 +43,18 @@ edits. Build it with `stet build demo/main.stet -o tmp/demo`, and run `tmp/demo`
 | Call | What it does |
 |-|-|
 | `Queue<T>.new(horizon)` | Makes an empty queue for your payload type. |
-| `insert(payload, tag, slack = 0)` | Adds a command and returns its id. A tag is `:at(tick)` or `:after(anchor, offset)`. |
+| `insert(payload, tag, slack = 0, is_essential = false)` | Adds a command and returns its id. A tag is `:at(tick)` or `:after(anchor, offset)`. |
 | `move(id, tag)` | Gives it a new tag. Everything that hangs off it follows. |
 | `set_slack(id, slack)` | Changes how many ticks late it may run. |
+| `set_essential(id, is_essential)` | Marks a relative command as one that its anchor can't run without, or unmarks it. |
 | `delete(id)` | Removes it and returns its payload. What hangs off it is bumped until it's moved. |
-| `get(id)`, `ids()` | Read the queue. |
-| `resolve(outranks)` | Returns `placed`, in tick order, and `bumped`. The queue isn't changed. |
+| `get(id)`, `ids()` | Read the queue. A command has its `payload`, `tag`, `slack` and `is_essential`. |
+| `resolve(outranks)` | Returns `placed`, in tick order, `bumped` and `set_back`. The queue isn't changed. |
 
-An edit fails with `:before_horizon`, `:unknown_command`, `:unknown_anchor` or `:anchor_loop`. An
-offset or a slack is a `Ticks`, which can't be negative, so check a number from outside with
-`Ticks.of(n)`.
+An edit fails with `:before_horizon`, `:unknown_command`, `:unknown_anchor` or `:anchor_loop`. If
+none of those applies and it would leave an absolute command essential, it fails with
+`:absolute_essential`. An offset or a slack is a `Ticks`, which can't be negative, so check a number
+from outside with `Ticks.of(n)`.
 
 Use an id only with the queue that gave it out, or with a copy made since. Anywhere else it may name
 an unrelated command, and nothing warns you. So if you undo by going back to an earlier copy, forget
@@ -67,34 +73,73 @@ It can read but not change anything, and if it fails, then so does `resolve`.
 4. What's left is bumped, as `:no_free_tick(tick, holder)`, `:anchor_bumped(anchor)`,
    `:anchor_deleted` or `:past_end_of_clock`.
 
+## How an activity runs whole
+
+An *activity* is an unmarked command, its *head*, with its essential followers, theirs, and so on.
+It runs whole or not at all. An unmarked follower is optional, and may head its own activity.
+
+`resolve` goes in rounds. Each settles the clashes as above, with the setbacks so far.
+
+- An essential command has *failed* if it's bumped though its anchor is placed. Its activity is then
+  *broken*. If none is broken, this round is the answer.
+- A command is *unsettled* if it heads a broken activity other than the one being judged, or hangs
+  off such a head, however far down. A broken activity *waits* if its head is unsettled, or if each
+  of its failed commands lost its tagged tick to an unsettled command.
+- Each broken activity that doesn't wait is *set back*. If all would wait, just the one whose head
+  is placed latest is.
+- A setback *delays* the head, which then counts as tagged one tick later, with one tick less slack.
+  If that would pass its slack, the clock's last tick or 50 ticks of delay in all, the head is
+  *withdrawn* instead. It then competes for nothing, and is bumped as `:withdrawn`.
+
+**A setback is never undone within a resolve, even if its cause goes away.** So a head can be late
+or withdrawn where the final timeline has room for its activity. The next resolve starts afresh.
+
+`set_back` lists each head that was set back, in the order of inserts, with its total `delay` and
+whether it `is_withdrawn`. `failed` is the earliest-inserted command that had failed at its last
+setback, and `reason` is why, in that round. A delayed head may still be bumped, for its delayed
+tick.
+
+If you delete an essential command, its activity runs without it, and without whatever hung off it.
+So deleting the middle of "on, shoot, off" leaves "on" running and "off" bumped until you move it.
+
 ## What's proved
 
 Of every timeline, whatever the lookup answers, even if it contradicts itself:
 - It's in tick order, no two commands share a tick, and none is before the horizon.
 - An absolute command sits at its tag plus at most its slack. A relative one sits at its anchor's
-  resolved tick plus its offset plus at most its slack, so its anchor is in the timeline too.
+  resolved tick plus its offset plus at most its slack, so its anchor is in the timeline too. That's
+  the tag and slack that it was queued with, whatever its delay.
+- If a command is placed, so is each of its essential followers.
 - Each queued command is either placed or bumped, just once, with its own payload. The bumped ones
-  are listed in the order of their inserts.
-- No command is shifted past an empty tick, and each reason for a bump is true. So a command is only
-  bumped for lack of room if every tick from its tag to the end of its slack is taken.
-- The lookup is only asked about two different commands that both compete for the tick in question,
-  by rules 1 and 2 above.
+  are listed in the order of their inserts, and so are the heads that were set back.
+- Beyond its reported delay, no command is shifted past an empty tick, and each reason for a bump is
+  true. So a command is only bumped for lack of room if every tick from its delayed tag to the end
+  of its slack is taken, and it's bumped as `:withdrawn` exactly when `set_back` says so.
+- The setbacks, with their delays and causes, are just those that a series of rounds calls for by
+  the rules above. So none is made without a failure in its activity, and with nothing marked
+  there's none.
+- The lookup is only asked about two different commands that both compete for the tick in question
+  in one of those rounds, by rules 1 and 2 above.
 - `resolve` ends and doesn't panic, as long as the same is true of the lookup. It fails exactly when
   the lookup does, and then asks nothing more.
 
 If the lookup gives the same answer whenever it's asked the same question:
-- Its answers decide each tick. Those who compete for it line up in the order of rule 3, each in
-  turn challenges the best so far, and the one that's left gets the tick.
+- Its answers decide each tick, in every round. Those who compete for it line up in the order of
+  rule 3, each in turn challenges the best so far, and the one that's left gets the tick.
 - So if it compares ranks, even ones that change from tick to tick, rules 1 to 3 hold: of those who
   compete for a tick, the highest ranked gets it, and a tie goes by rule 3.
-- Two queues that hold the same commands, inserted in the same order, give the same timeline and the
-  same report, apart from their ids. It doesn't matter what else was inserted, moved or deleted.
+- Two queues that hold the same commands and marks, inserted in the same order, give the same
+  timeline and the same report, apart from their ids. It doesn't matter what else was inserted,
+  moved or deleted.
 
 Of edits:
 - An absolute tag is rejected exactly when it's before the horizon. A move is refused as a loop
   exactly when the new anchor is in the queue, and is the command itself or hangs off it. Each
   refusal gives the true reason, and an id that `get` doesn't find is always `:unknown_command`.
-- An edit changes just the command that it names, as asked, and a refused one changes nothing.
+- No absolute command is ever essential. An edit is refused as `:absolute_essential` exactly when it
+  would leave one so and no other refusal applies.
+- An edit changes just the command that it names, as asked, and a refused one changes nothing. So a
+  mark stays through a move.
 - `ids()` lists each command once, in the order of inserts. A new command comes last, and no edit
   reorders the others.
 - No series of edits leaves an anchor loop, and `move` doesn't panic, provided that `insert` never
@@ -104,8 +149,7 @@ Of edits:
 
 - They're checked for payloads of Int (edits, and ranks) and Text (the rest of `resolve`), and rely
   on the claims of Stet's standard library. The lookups that they cover are in proved.stet.
-- Who competes for a tick is defined in contest.stet. That follows our reading of "free tick", which
-  is an open question in NOTES.md.
+- Who competes for a tick is defined in contest.stet, and what a round calls for in rounds.stet.
 - They don't say that an id came from this queue. An edit goes to whichever command it names here.
 - `insert` counts its calls, and would panic after 2^63 of them.
 
@@ -131,6 +175,16 @@ In an optimized build, a busy load of a million commands resolves in under 2 s
 contested among all the losers who are waiting for one, so n commands on one tick, with slack for
 them all, take n²/2 lookups. That's 0.3 s for 10,000, and 30 s for 100,000. Waiting through ticks
 that aren't free costs nothing.
+
+With nothing marked there's one round. Otherwise each round resolves the whole queue again, which
+takes about 10 ms for a month of 36,000 commands and 4,500 activities. If 400 of those are set back:
+
+| Why they're set back | Rounds | Time |
+|-|-:|-:|
+| One delay mends each | 2 | 0.02 s |
+| None can ever fit | 52 | 0.6 s |
+| Each and a rival break each other, so they go one at a time | 401 | 4 s |
+| The same, and each then needs 50 delays (a contrived load, timed by hand) | 20,001 | 140 s |
 
 A move walks its new anchor's chain, so linking 50,000 commands into one chain by moves takes 8 s.
 In a development build, inserts and deletes slow down as the queue grows, to about a second in all

@@ -49,6 +49,7 @@ fn main() {
     Telecommand { name: "camera off", subsystem: :camera },
     :after(camera_on, 90),
     slack: 5,
+    is_essential: true,
   )
   print_load("First draft", queue)
 
