@@ -110,7 +110,8 @@ fn Sweep.next_setbacks<T: Owned + Copy>(self, broken: Broken<T>) -> Map<Id<T>, S
       }
     }
 
-    setbacks[head] = @set_back(head, broken[head][0])
+    failed = broken.get(head)?.first() else panic("a broken activity has a failed command")
+    setbacks[head] = @set_back(head, failed)
   }
 
   setbacks
@@ -212,7 +213,7 @@ fn Sweep.set_back<T: Owned + Copy>(self, head: Id<T>, failed: Id<T>) -> SetBack<
   command = @queue.command(head)
   delay = @setbacks.get(head)?.delay else 0
   is_withdrawn =
-    delay == min(command.slack, max_delay) or @wanted(head, command.tag) == Int.max_value()
+    delay >= min(command.slack, max_delay) or @wanted(head, command.tag) == Int.max_value()
   SetBack {
     id: head,
     payload: command.payload,

@@ -15,3 +15,6 @@ awk '/^```/ { fence += 1; next } fence == 3' "$package/README.md" > expected.txt
 stet add "$package" flight/cmdqueue
 stet build src/main.stet -o example
 ./example | diff expected.txt -
+
+# A build keeps a guard that it can't prove, but a release refuses it.
+stet release
