@@ -1,20 +1,19 @@
 # Notes
 
 ## Open questions about the spec
-1. **When every broken activity would wait, which is the head with "the latest tick"?** We go by the
-   tick that it was placed at in that round, and not by its tag. Two heads can share a tag, but not
-   a tick.
-2. **Must every month with 400 setbacks resolve in seconds, however contrived?** We take it to mean
-   real loads. Activities that break each other are set back one at a time, and each round resolves
-   the whole queue. So 400 such pairs take 4 s if one delay mends each, but 140 s if each needs 50.
-   To do better, a round would have to resolve only what the last setback disturbed.
+1. **What should an advance do when a queued command is tagged before the new horizon?** The ticket
+   has the advance succeed and the queue resolve as it did, which would run that command before the
+   horizon, against rule 3. We keep rule 3 and refuse the advance, so the planner has to move or
+   delete such commands first. The other way is to accept it and report them as bumped, with all
+   that hangs off them, but then an advance would be a replan.
 
 ## Rules that must always hold
 1. No two commands in a timeline share a tick, and the timeline is in tick order.
 2. A command runs at its tag, or at most its slack later, by the tag and slack that it was queued
    with. A relative command's tag is its anchor's resolved tick plus its offset, so it never runs
    without its anchor.
-3. Nothing runs before the upload horizon. A command tagged earlier is rejected, not moved.
+3. Nothing runs before the upload horizon. A command tagged earlier is rejected, not moved. So is an
+   advance that would leave a queued command tagged earlier.
 4. No command goes missing or runs twice. Each is either in the timeline or reported as bumped, with
    the true reason.
 5. Apart from the delays and withdrawals that are reported, a command is only shifted or bumped past
@@ -29,13 +28,20 @@
 10. A head is only delayed or withdrawn after a round in which a command of its activity failed.
     With nothing marked, there's one round and no setback.
 11. An absolute command is never essential.
+12. The horizon never goes back, and only an advance changes it.
+13. An advance changes nothing but the horizon. Each id names the same command as before, and the
+    queue resolves as it did.
 
 ## Other rules that a user would notice
 - A tick that anyone is tagged for isn't free. So a critical command that loses to a more critical
   one can be bumped while a routine command keeps a tick inside its slack.
 - A deleted anchor's followers stay queued, essential or not, and are reported as bumped until
   they're moved or deleted.
-- The horizon is fixed when the queue is made.
+- The horizon can be advanced any number of times, as far as the earliest absolute tag, or the
+  clock's last tick if there's none. That goes by tags, even for a command that would be shifted,
+  set back or bumped. A command whose anchor has been deleted has no tick, and holds nothing up.
+- Advancing to the present horizon succeeds, and to an earlier tick is refused as before the
+  horizon. A copy of the queue keeps its own horizon.
 - An id is good only in the queue that gave it out, and in later copies of that queue.
 - Ranks may change at any tick, so the lookup is asked again at each free tick.
 - A command can't be given an anchor that has been deleted. One whose anchor has been deleted can
@@ -51,5 +57,9 @@
 - A setback delays a head's tag by one tick, wherever the head had shifted to. The head is withdrawn
   instead if that would pass its slack, the clock's last tick or 50 ticks in all. No setback is
   undone within a resolve.
+- When every broken activity would wait, the latest head is the one that's placed latest in that
+  round, whatever its tag.
+- A month with 400 setbacks resolves in seconds if it's a real load. A contrived one may take
+  longer, and README.md keeps its figure for that.
 - The clock's last tick is the largest Int. Slack ends there, and a command whose offset goes past
   it is bumped. If that command is essential, it has failed, and has lost its tick to nobody.
