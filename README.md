@@ -48,13 +48,19 @@ edits. Build it with `stet build demo/main.stet -o tmp/demo`, and run `tmp/demo`
 | `set_slack(id, slack)` | Changes how many ticks late it may run. |
 | `set_essential(id, is_essential)` | Marks a relative command as one that its anchor can't run without, or unmarks it. |
 | `delete(id)` | Removes it and returns its payload. What hangs off it is bumped until it's moved. |
-| `get(id)`, `ids()` | Read the queue. A command has its `payload`, `tag`, `slack` and `is_essential`. |
+| `advance_horizon(tick)` | Moves the upload horizon to this tick. The ids, the commands and the timeline stay as they were. |
+| `horizon`, `get(id)`, `ids()` | Read the queue. A command has its `payload`, `tag`, `slack` and `is_essential`. |
 | `resolve(outranks)` | Returns `placed`, in tick order, `bumped` and `set_back`. The queue isn't changed. |
 
 An edit fails with `:before_horizon`, `:unknown_command`, `:unknown_anchor` or `:anchor_loop`. If
 none of those applies and it would leave an absolute command essential, it fails with
 `:absolute_essential`. An offset or a slack is a `Ticks`, which can't be negative, so check a number
 from outside with `Ticks.of(n)`.
+
+The horizon never goes back, so an advance to an earlier tick fails with `:before_horizon`. **Nor
+can it pass a queued command's absolute tag,** since nothing may run before the horizon. That fails
+with `:strands_command(tagged, tick)`, where `tagged` is the earliest tag, and so the furthest that
+the horizon can go. Move or delete the commands that are tagged before `tick`, and advance again.
 
 Use an id only with the queue that gave it out, or with a copy made since. Anywhere else it may name
 an unrelated command, and nothing warns you. So if you undo by going back to an earlier copy, forget

@@ -48,6 +48,9 @@ pub type Refusal =
   | anchor_loop
   // The edit would leave an absolute command essential, and no other refusal applies.
   | absolute_essential
+  // A queued command is tagged for the first of these ticks, so the horizon can't advance to the
+  // second. No command is tagged earlier, so it can advance as far as the first.
+  | strands_command(Tick, Tick)
 
 Refusal is Shown {
   fn text(self) -> Text {
@@ -57,6 +60,8 @@ Refusal is Shown {
       :unknown_anchor => "the anchor isn't in the queue"
       :anchor_loop => "the command would hang off itself"
       :absolute_essential => "a command with an absolute tag can't be essential"
+      :strands_command(tagged, tick) =>
+        "a command is tagged for tick {tagged}, so the upload horizon can't advance to tick {tick}"
     }
   }
 }
@@ -241,6 +246,19 @@ pub fn Queue.delete(edit self, id: Id<T>) -> T fails Refusal {
   command = @commands.remove(id) else fail :unknown_command
   proof edit_makes_no_loop(old @commands, @commands, id)
   command.payload
+}
+
+// Moves the horizon to this tick, and changes nothing else. Nothing may run before the horizon, so
+// any command that's tagged earlier has to be moved or deleted first.
+pub fn Queue.advance_horizon(edit self, tick: Tick) fails Refusal {
+  if tick < @horizon { fail :before_horizon(tick, @horizon) }
+  if @earliest_tag() is some(tagged) and tagged < tick { fail :strands_command(tagged, tick) }
+  @horizon = tick
+}
+
+// Returns the earliest absolute tag. An offset is never negative, so nothing can run before that.
+fn Queue.earliest_tag(self) -> Tick? {
+  @commands.values.filter_map(command => if command.tag is :at(tick) { tick } else { none }).min()
 }
 
 fn Queue.command(self, id: Id<T>) -> read Command<T> {
