@@ -5,7 +5,7 @@
 import cmdqueue { Bumped, Id, Placed, Queue, Reason, Refusal, SetBack, Tag, Timeline }
 import random
 
-const horizon = 2
+const first_horizon = 2
 
 // These are small, so that most commands clash with some other.
 type Small = Int where 0 <= it <= 3
@@ -20,6 +20,7 @@ type Step =
   | set_slack(u8, Small)
   | set_essential(u8, Bool)
   | delete(u8)
+  | advance_horizon(SmallTick)
 
 type Row {
   is_deleted: Bool = false,
@@ -31,7 +32,12 @@ type Row {
 }
 
 // The payload of each command is its position in `rows` and in `ids`.
-type Both { queue: Queue<Int> = Queue.new(horizon), ids: List<Id<Int>> = [], rows: List<Row> = [] }
+type Both {
+  queue: Queue<Int> = Queue.new(first_horizon),
+  ids: List<Id<Int>> = [],
+  rows: List<Row> = [],
+  horizon: Int = first_horizon,
+}
 
 fn Both.pick(self, choice: u8) -> Int { Int(choice) % @rows.size }
 
@@ -52,12 +58,24 @@ fn Both.tag_for(self, when: When) -> Tag<Int> {
 // Returns why the model won't make `row` the command with this number.
 fn Both.refusal(self, number: Int, row: Row) -> Refusal? {
   anchor = row.anchor else {
-    if row.time < horizon { return :before_horizon(row.time, horizon) }
+    if row.time < @horizon { return :before_horizon(row.time, @horizon) }
     return if row.is_essential { :absolute_essential } else { none }
   }
 
   if @rows[anchor].is_deleted { return :unknown_anchor }
   if @hangs_off(anchor, number) { :anchor_loop } else { none }
+}
+
+// Returns why the model won't advance its horizon to this tick.
+fn Both.refusal_to_advance(self, to: Int) -> Refusal? {
+  if to < @horizon { return :before_horizon(to, @horizon) }
+  for passed in @horizon..to {
+    if @rows.any(row => not row.is_deleted and row.anchor is none and row.time == passed) {
+      return :strands_command(passed, to)
+    }
+  }
+
+  none
 }
 
 fn Both.hangs_off(self, number: Int, ancestor: Int) -> Bool {
@@ -71,7 +89,7 @@ fn refusal_of(change: fn() fails Refusal) -> Refusal? {
 }
 
 fn Both.apply(edit self, step: Step) {
-  if @rows.is_empty() and step is not :insert(:at(_), _, _) { return }
+  if @rows.is_empty() and step is not :insert(:at(_), _, _) | :advance_horizon(_) { return }
   match step {
     :insert(when, slack, is_essential) => {
       row = @row_for(when, slack, is_essential)
@@ -120,6 +138,11 @@ fn Both.apply(edit self, step: Step) {
       expect refusal_of(() => payload = @queue.delete(@ids[number])) == refusal
       expect refusal is not none or payload == number
       @rows[number].is_deleted = true
+    }
+    :advance_horizon(tick) => {
+      refusal = @refusal_to_advance(tick)
+      expect refusal_of(() => @queue.advance_horizon(tick)) == refusal
+      if refusal is none { @horizon = tick }
     }
   }
 }
@@ -275,13 +298,14 @@ fn Both.expect_same_timelines(self, seed: u64) {
     expect @queue.get(@ids[number])?.is_essential == row.is_essential
   }
 
-  expect @queue.ids() == queued
+  expect @queue.ids() == queued and @queue.horizon == @horizon
   expect Set.of(@ids).size == @ids.size
   expect @queue.resolve((a, b, _) => a % 3 > b % 3) == @model_timeline((a, b, _) => a % 3 > b % 3)
 
   timeline = @queue.resolve((a, b, tick) => erratic(seed, a, b, tick))
   expect timeline == @model_timeline((a, b, tick) => erratic(seed, a, b, tick))
   expect timeline == @queue.resolve((a, b, tick) => erratic(seed, a, b, tick))
+  expect timeline.placed.all(placed => placed.tick >= @horizon)
   @expect_only_fair_questions(seed)
   @expect_same_after_other_edits(seed)
 }
@@ -301,13 +325,13 @@ fn Both.expect_only_fair_questions(self, seed: u64) {
 }
 
 // Builds a queue with the same commands by other edits, among decoys that come and go. So its ids
-// differ, as does the order in which it stores the commands.
+// differ, as does the order in which it stores the commands, and its horizon is never advanced.
 fn Both.rebuilt(self, seed: u64) -> Both {
   var twin = Both { rows: @rows }, decoys = List<Id<Int>>(), rng = random.new(seed)
   for number in 0..@rows.size {
-    for _ in 0..rng.below(3) { decoys.push(twin.queue.insert(-1, :at(horizon))) }
+    for _ in 0..rng.below(3) { decoys.push(twin.queue.insert(-1, :at(first_horizon))) }
     if not decoys.is_empty() { _ = twin.queue.delete(decoys.remove(rng.below(decoys.size))) }
-    twin.ids.push(twin.queue.insert(number, :at(horizon)))
+    twin.ids.push(twin.queue.insert(number, :at(first_horizon)))
   }
 
   var numbers = List.filled_by(@rows.size, number => number)
@@ -412,4 +436,32 @@ test "a queue of activities resolves as the model does" {
   }
 
   both.expect_same_timelines(u64(rng.below(Int.max_value())))
+}
+
+// Generated steps seldom clear the way for an advance. Here the pass slips a tick at a time, and
+// the planner replans just the commands that it overtakes.
+test "a queue whose horizon keeps slipping resolves as the model does" {
+  var rng = random.new(each(0..40)), both = Both {}
+  for _ in 0..12 {
+    both.apply(:insert(:at(rng.below(8)), rng.below(4), false))
+    both.apply(:insert(:after(u8(rng.below(256)), rng.below(4)), rng.below(4), rng.below(2) == 0))
+  }
+
+  for tick in first_horizon + 1..8 {
+    both.apply(:advance_horizon(tick))
+    for number, row in copy both.rows {
+      if row.anchor is not none or row.time >= tick { continue }
+      both.apply(
+        if rng.below(3) == 0 {
+          :delete(u8(number))
+        } else {
+          :move(u8(number), :at(tick + rng.below(8 - tick)))
+        }
+      )
+    }
+
+    both.apply(:advance_horizon(tick))
+    expect both.queue.horizon == tick
+    both.expect_same_timelines(u64(rng.below(Int.max_value())))
+  }
 }
