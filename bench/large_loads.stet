@@ -18,8 +18,20 @@ fn check(holds: Bool, what: Str) {
   if not holds { panic("expected that {what}") }
 }
 
+// Advances the horizon to the earliest tag, and then tries to pass it.
+fn advance(title: Str, edit queue: Queue<Int>, earliest: Int) {
+  var is_refused = false
+  start = Clock.monotonic()
+  queue.advance_horizon(earliest)
+  queue.advance_horizon(earliest + 1) catch :strands_command(_, _) { is_refused = true }
+  elapsed = Clock.monotonic() - start
+  Console.print("{title}: advanced and refused in {elapsed}")
+  check(is_refused and queue.horizon == earliest, "the horizon stops at the earliest tag")
+  check(elapsed < 1s, "an advance is quick")
+}
+
 fn busy_load(size: Size) {
-  var queue = Queue<Int>.new(0), rng = random.new(1)
+  var queue = Queue<Int>.new(-100), rng = random.new(1)
   var ids: List<Id<Int>> = [queue.insert(0, :at(0))]
   for _ in 1..size {
     ids.push(
@@ -37,6 +49,7 @@ fn busy_load(size: Size) {
 
   timeline = resolve("busy load", queue)
   check(timeline.placed.size + timeline.bumped.size == size, "no command is lost")
+  advance("busy load", edit queue, earliest: 0)
   check(timeline == resolve("the same again", queue), "the timeline repeats")
 }
 
@@ -94,7 +107,7 @@ type Trouble =
 
 // A month's load has 36,000 commands and 4,500 activities, of which 400 are set back.
 fn month(trouble: Trouble) {
-  var queue = Queue<Int>.new(0)
+  var queue = Queue<Int>.new(-100)
   rivals = if trouble is :a_rival { 400 } else { 0 }
   for number in 0..4_500 - rivals {
     start = number * 600
@@ -115,6 +128,7 @@ fn month(trouble: Trouble) {
   }
 
   for ping in 0..36_000 - queue.ids().size { _ = queue.insert(0, :at(ping * 137), slack: 5) }
+  advance("a month", edit queue, earliest: 0)
   timeline = resolve("a month with {trouble.name}", queue)
   withdrawn = timeline.set_back.count(setback => setback.is_withdrawn)
   check(timeline.set_back.size == 400, "400 are set back")
