@@ -137,6 +137,7 @@ If the lookup gives the same answer whenever it's asked the same question:
 - Two queues that hold the same commands and marks, inserted in the same order, give the same
   timeline and the same report, apart from their ids. It doesn't matter what else was inserted,
   moved or deleted.
+- A queue gives the same timeline and the same report after an advance as before it, ids and all.
 
 Of edits:
 - An absolute tag is rejected exactly when it's before the horizon. A move is refused as a loop
@@ -144,8 +145,11 @@ Of edits:
   refusal gives the true reason, and an id that `get` doesn't find is always `:unknown_command`.
 - No absolute command is ever essential. An edit is refused as `:absolute_essential` exactly when it
   would leave one so and no other refusal applies.
-- An edit changes just the command that it names, as asked, and a refused one changes nothing. So a
-  mark stays through a move.
+- An advance succeeds exactly when its tick is neither before the horizon nor after an absolute tag.
+  The horizon is then that tick, and each id names the same command as before. Otherwise it gives
+  the true reason and ticks. The horizon never goes back, and no other edit changes it.
+- Any other edit changes just the command that it names, as asked, so a mark stays through a move.
+- A refused edit changes nothing, and nor does an advance to the present horizon.
 - `ids()` lists each command once, in the order of inserts. A new command comes last, and no edit
   reorders the others.
 - No series of edits leaves an anchor loop, and `move` doesn't panic, provided that `insert` never
@@ -153,8 +157,9 @@ Of edits:
 
 ### Where the proofs stop
 
-- They're checked for payloads of Int (edits, and ranks) and Text (the rest of `resolve`), and rely
-  on the claims of Stet's standard library. The lookups that they cover are in proved.stet.
+- They're checked for payloads of Int (edits to commands, and ranks) and Text (advances, and the
+  rest of `resolve`), and rely on the claims of Stet's standard library. The lookups that they cover
+  are in proved.stet.
 - Who competes for a tick is defined in contest.stet, and what a round calls for in rounds.stet.
 - They don't say that an id came from this queue. An edit goes to whichever command it names here.
 - `insert` counts its calls, and would panic after 2^63 of them.
@@ -168,7 +173,7 @@ gives them one, and `stet prove proved.stet` proves them all and doesn't print t
 - That an id is never given out twice. Stet's IdMap promises that, but has no claim that a proof
   could use. If it did happen, a new command could inherit a deleted one's followers and close a
   loop, and a move that ran into that loop would panic.
-- How long `resolve` takes.
+- How long `resolve` and an advance take.
 - The wording of a refusal, the demo, and the example above.
 
 Generated edits and lookups are also compared with a slow model, which shares nothing with the
@@ -191,6 +196,8 @@ takes about 10 ms for a month of 36,000 commands and 4,500 activities. If 400 of
 | None can ever fit | 52 | 0.6 s |
 | Each and a rival break each other, so they go one at a time | 401 | 4 s |
 | The same, and each then needs 50 delays (a contrived load, timed by hand) | 20,001 | 140 s |
+
+An advance reads each command once, which takes under 1 ms for a month and 10 ms for a million.
 
 A move walks its new anchor's chain, so linking 50,000 commands into one chain by moves takes 8 s.
 In a development build, inserts and deletes slow down as the queue grows, to about a second in all

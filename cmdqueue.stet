@@ -78,6 +78,9 @@ pub type Queue<T: Owned> {
   claim every id: Id<T> {
     if @commands.get(id)?.tag is some(:at(tick)) { tick >= @horizon }
   }
+  // The horizon never goes back, and only an advance changes it.
+  claim every pub method { @horizon >= old @horizon }
+  claim every pub method except [advance_horizon] { @horizon == old @horizon }
   // No absolute command is essential.
   claim every id: Id<T> {
     if @commands.get(id) is some(command) { suits(command.tag, command.is_essential) }
@@ -251,6 +254,26 @@ pub fn Queue.delete(edit self, id: Id<T>) -> T fails Refusal {
 // Moves the horizon to this tick, and changes nothing else. Nothing may run before the horizon, so
 // any command that's tagged earlier has to be moved or deleted first.
 pub fn Queue.advance_horizon(edit self, tick: Tick) fails Refusal {
+  claim if tick < old @horizon {
+    fails refusal and refusal == :before_horizon(tick, @horizon)
+  } else if (old self).has_tag_before(tick) {
+    fails refusal
+      and refusal is :strands_command(tagged, asked)
+      and @is_earliest_tag(tagged)
+      and asked == tick
+  } else {
+    succeeds
+  }
+
+  claim if succeeds {
+    @horizon == tick and every id: Id<T> { identical(@get(id), (old self).get(id)) }
+  } else {
+    identical(self, old self)
+  }
+
+  claim if tick == old @horizon { succeeds and identical(self, old self) }
+  claim @keeps_order_of(old self)
+
   if tick < @horizon { fail :before_horizon(tick, @horizon) }
   if @earliest_tag() is some(tagged) and tagged < tick { fail :strands_command(tagged, tick) }
   @horizon = tick
@@ -258,7 +281,27 @@ pub fn Queue.advance_horizon(edit self, tick: Tick) fails Refusal {
 
 // Returns the earliest absolute tag. An offset is never negative, so nothing can run before that.
 fn Queue.earliest_tag(self) -> Tick? {
-  @commands.values.filter_map(command => if command.tag is :at(tick) { tick } else { none }).min()
+  claim if result is some(tagged) {
+    @is_earliest_tag(tagged)
+  } else {
+    every id: Id<T> { @get(id)?.tag is not some(:at(_)) }
+  }
+
+  var earliest: Tick? = none
+  for position, command in @commands.values {
+    invariant if earliest is some(tagged) {
+      any id: Id<T> { @get(id)?.tag == :at(tagged) }
+    }
+
+    invariant every each in @commands.values[..position] {
+      if each.tag is :at(tick) { earliest is some(tagged) and tagged <= tick }
+    }
+
+    prove @get(@commands.id_at(position))?.tag == command.tag
+    if command.tag is :at(tick) { earliest = min(earliest else tick, tick) }
+  }
+
+  earliest
 }
 
 fn Queue.command(self, id: Id<T>) -> read Command<T> {
@@ -322,6 +365,14 @@ pub spec fn is_refusal_of<T: Owned>(tag: Tag<T>, refusal: Refusal, horizon: Tick
     :at(tick) => refusal == :before_horizon(tick, horizon)
     :after(_, _) => refusal == :unknown_anchor
   }
+}
+
+pub spec fn Queue.has_tag_before(self, tick: Tick) -> Bool {
+  any id: Id<T> { @get(id)?.tag is some(:at(tagged)) and tagged < tick }
+}
+
+pub spec fn Queue.is_earliest_tag(self, tick: Tick) -> Bool {
+  (any id: Id<T> { @get(id)?.tag == :at(tick) }) and not @has_tag_before(tick)
 }
 
 // Only a relative command can be essential.

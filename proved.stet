@@ -118,6 +118,23 @@ pub fn resolve_both(a: Queue<Text>, b: Queue<Text>) -> (Timeline<Text>, Timeline
   (first, second)
 }
 
+// An advance isn't a replan. Whether or not it's refused, the queue gives the same timeline and the
+// same report after it, if the lookup gives the same answer whenever it's asked the same question.
+pub fn resolve_around_advance(queue: Queue<Text>, tick: Tick) -> (Timeline<Text>, Timeline<Text>) {
+  claim if succeeds {
+    every answers: Answers<Text> {
+      if were_given(answers) { result.0 == result.1 }
+    }
+  }
+
+  var advanced = copy queue
+  advanced.advance_horizon(tick) catch _ {}
+
+  // With no pairs, each command is its own twin.
+  prove Twins { a: queue, b: advanced, pairs: SpecMap<Id<Text>, Id<Text>>() }.hold_the_same()
+  resolve_both(queue, advanced)
+}
+
 // Pairs each command of one queue with its twin in another. Twins can have different ids, since an
 // id depends on what was inserted and deleted before.
 pub spec data Twins { a: Queue<Text>, b: Queue<Text>, pairs: SpecMap<Id<Text>, Id<Text>> }
