@@ -18,6 +18,7 @@ fn main() {
   _ = queue.insert(Telecommand { name: "trim burn", rank: 9 }, :at(1_500))
   _ = queue.insert(Telecommand { name: "burn cutoff", rank: 9 }, :at(1_591))
   _ = queue.insert(Telecommand { name: "ping", rank: 0 }, :at(1_500))
+  queue.advance_horizon(1_200)  // The uplink pass has slipped.
 
   timeline = queue.resolve((challenger, holder, _tick) => challenger.rank > holder.rank)
   for placed in timeline.placed { Console.print("{placed.tick} {placed.payload.name}") }
