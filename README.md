@@ -122,11 +122,11 @@ Of every timeline, whatever the lookup answers, even if it contradicts itself:
 - Beyond its reported delay, no command is shifted past an empty tick, and each reason for a bump is
   true. So a command is only bumped for lack of room if every tick from its delayed tag to the end
   of its slack is taken, and it's bumped as `:withdrawn` exactly when `set_back` says so.
-- The setbacks, with their delays and causes, are just those that a series of rounds calls for by
-  the rules above. So none is made without a failure in its activity, and with nothing marked
-  there's none.
-- The lookup is only asked about two different commands that both compete for the tick in question
-  in one of those rounds, by rules 1 and 2 above.
+- Heads are set back just as "How an activity runs whole" says, and the delays and causes that are
+  reported are true. So a head is only set back if a command of its activity failed in some round,
+  and with nothing marked none is.
+- The lookup is only asked about two different commands that compete for the tick in some round, by
+  rules 1 and 2 of "How a clash is settled".
 - `resolve` ends and doesn't panic, as long as the same is true of the lookup. It fails exactly when
   the lookup does, and then asks nothing more.
 
@@ -141,15 +141,17 @@ If the lookup gives the same answer whenever it's asked the same question:
 - A queue gives the same timeline and the same report after an advance as before it, ids and all.
 
 Of edits:
-- An absolute tag is rejected exactly when it's before the horizon. A move is refused as a loop
-  exactly when the new anchor is in the queue, and is the command itself or hangs off it. Each
-  refusal gives the true reason, and an id that `get` doesn't find is always `:unknown_command`.
+- An edit is only refused for one of the reasons under "Calls", and the reason that it gives is
+  true. Editing a command that isn't in the queue always gives `:unknown_command`.
+- An absolute tag before the horizon is always refused. So is a move that would hang a command off
+  itself, however far down.
 - No absolute command is ever essential. An edit is refused as `:absolute_essential` exactly when it
   would leave one so and no other refusal applies.
-- An advance succeeds exactly when its tick is neither before the horizon nor after an absolute tag.
-  The horizon is then that tick, and each id names the same command as before. Otherwise it gives
-  the true reason and ticks. The horizon never goes back, and no other edit changes it.
-- Any other edit changes just the command that it names, as asked, so a mark stays through a move.
+- An advance succeeds exactly when its tick is neither before the horizon nor after a queued
+  command's absolute tag. The horizon is then that tick, and each id names the same command as
+  before.
+- No edit takes the horizon back, and only an advance changes it.
+- Each other edit changes just the command that it names, as asked, so a mark stays through a move.
 - A refused edit changes nothing, and nor does an advance to the present horizon.
 - `ids()` lists each command once, in the order of inserts. A new command comes last, and no edit
   reorders the others.
@@ -163,6 +165,8 @@ Of edits:
   are in proved.stet.
 - Who competes for a tick is defined in contest.stet, and what a round calls for in rounds.stet.
 - They don't say that an id came from this queue. An edit goes to whichever command it names here.
+- Each copy of a queue has its own horizon. If you undo by going back to a copy from before an
+  advance, you get the old horizon back, so advance it again.
 - `insert` counts its calls, and would panic after 2^63 of them.
 
 `stet prove` lists some invariants and steps as "Not proved, since this program doesn't build their
