@@ -51,3 +51,83 @@ The higher rank wins, slack is 0 unless it's given, and a star marks an essentia
    100, slack 1; ping (0) at 101. The ping runs, and the burn is bumped.
 
 The tickets have already accepted 3 to 6, so they need nothing unless you've changed your mind.
+
+## 2027-01-07, at c38be8e: one bug, of speed
+
+I looked where the review above didn't, through programs that import the package:
+- About 80 months whose clashes aren't aimed: activities that share a start, times on a grid, the
+  same load inserted twice, a chain under periodic burns, 64 KB payloads, and ticks 2^40 apart.
+- 10,000 random series of edits in optimized, development, JavaScript and WebAssembly builds, at
+  both ends of the clock and around 2^32 and 2^53. All four gave the same answers.
+- Writing to the horizon or a tag, and editing the queue from the lookup. None of those compiles.
+- Made-up ids, a lookup that resolves the same queue, payloads that hold ids or queues, and a
+  timeline saved as JSON and read back. All were right.
+
+### Bug 1: a month with one crowded pass a day takes up to two minutes to resolve
+
+**Input.** 36,000 commands and 4,500 activities. Each day, 13 activities are tagged for the start of
+a pass, with a slack of 60, and the other 137 are spread out. Each has four essential steps at round
+offsets. Ranks and offsets are random, and nothing is aimed at anything. Resolve `days(0, 30)` with
+`(a, b, _) => a > b`, in an optimized build.
+
+```stet
+import flight/cmdqueue { Queue }
+import random
+
+// Each payload is the command's rank.
+fn days(first: Int, end: Int) -> Queue<Int> {
+  var queue = Queue<Int>.new(0)
+  for day in first..end {
+    var rng = random.new(u64(100 + day))
+    for i in 0..150 {
+      tick = day * 86_400 + if i < 13 { 0 } else { i * 550 }
+      on = queue.insert(rng.below(10), :at(tick), slack: 60)
+      for k in 1..=4 {
+        _ = queue.insert(rng.below(10), :after(on, 20 * k + 10 * rng.below(2)), is_essential: true)
+      }
+    }
+
+    for i in 0..450 { _ = queue.insert(0, :at(day * 86_400 + 1_000 + i * 97), slack: 5) }
+  }
+
+  queue
+}
+```
+
+**The right answer** is 35,595 placed, 405 bumped and 383 heads set back, in seconds. NOTES.md says
+that a month with 400 setbacks resolves in seconds if it's a real load. And seconds would do:
+resolving each `days(d, d + 1)` takes 1.8 s in all, and gives the same ticks, the same bumped
+commands, and the same delays and withdrawals.
+
+**What it did.** It gave that answer after 82 s on an idle machine, and after 123 s beside two other
+runs. README.md gives at most 4 s for 400 setbacks, apart from 140 s for a load that it calls
+contrived.
+
+Other seeds and steps do the same. These were timed with up to two other runs on the machine:
+
+| The 13 activities at each pass have | Set back | A month at once | A day at a time |
+|-|-:|-:|-:|
+| 4 steps, as above, with 200 for the seed's 100 | 378 | 119 s | 2.3 s |
+| The same, with 300 | 385 | 131 s | 2.6 s |
+| 5 steps, at `20 * k + 10 * rng.below(2)` | 381 | 133 s | 2.5 s |
+| 3 steps, at the same | 362 | 60 s | 1.6 s |
+| 5 steps, at `30 * k + 10 * rng.below(3)` | 362 | 69 s | 1.5 s |
+| 3 steps, at the same | 243 | 9 s | 0.2 s |
+
+I count this as a real load, since planners would tag a pass's activities for its start and use
+round offsets. It does take a crowd: with 10 at a pass, and offsets in tens, no head was set back.
+
+### For the owner to decide
+
+These follow the rules as they're written, and I saw both happen. The six above still stand.
+
+7. **An activity that has shifted 50 ticks can't be mended by a delay, whatever its slack.** on (5)
+   at 100, slack 1,000; off* (5) 90 after on; commands (9) on each tick from 100 to 159; burn (9) at
+   250. "on" shifts to 160, so "off" loses to the burn. All 50 delays leave "on" at 160, and it's
+   withdrawn. One tick later, at 161, the activity runs whole.
+8. **Ids can be saved, but a queue can't.** An id can be written as JSON, but an importer that tries
+   to save a `Queue` as bytes doesn't compile. So a planning tool that restarts has to insert
+   everything again, and its saved ids may then name other commands. Queue "ping", "heater" and
+   "burn", delete "ping", and insert what's left into a new queue. Deleting heater's saved id there
+   deletes "burn", with no warning. README.md warns of ids from another queue, but a load is planned
+   for days.
