@@ -1,11 +1,7 @@
 # Notes
 
 ## Open questions about the spec
-1. **What should an advance do when a queued command is tagged before the new horizon?** The ticket
-   has the advance succeed and the queue resolve as it did, which would run that command before the
-   horizon, against rule 3. We keep rule 3 and refuse the advance, so the planner has to move or
-   delete such commands first. The other way is to accept it and report them as bumped, with all
-   that hangs off them, but then an advance would be a replan.
+None.
 
 ## Rules that must always hold
 1. No two commands in a timeline share a tick, and the timeline is in tick order.
@@ -13,7 +9,7 @@
    with. A relative command's tag is its anchor's resolved tick plus its offset, so it never runs
    without its anchor.
 3. Nothing runs before the upload horizon. A command tagged earlier is rejected, not moved. So is an
-   advance that would leave a queued command tagged earlier.
+   advance that would leave a queued command tagged earlier, and it bumps nothing.
 4. No command goes missing or runs twice. Each is either in the timeline or reported as bumped, with
    the true reason.
 5. Apart from the delays and withdrawals that are reported, a command is only shifted or bumped past
@@ -31,6 +27,8 @@
 12. The horizon never goes back, and only an advance changes it.
 13. An advance changes nothing but the horizon. Each id names the same command as before, and the
     queue resolves as it did.
+14. Each delay takes the head's tag past the tick where it was placed. A head is only withdrawn if
+    that would pass its slack or the clock's last tick, or if it has been delayed 50 times.
 
 ## Other rules that a user would notice
 - A tick that anyone is tagged for isn't free. So a critical command that loses to a more critical
@@ -54,12 +52,14 @@
 - The lookup is only asked about commands that could both take the tick in question, in that round.
   Each in turn challenges the best so far, so ranks that go round in a circle still give a timeline.
 - A bumped follower that isn't essential doesn't take its anchor with it.
-- A setback delays a head's tag by one tick, wherever the head had shifted to. The head is withdrawn
-  instead if that would pass its slack, the clock's last tick or 50 ticks in all. No setback is
-  undone within a resolve.
+- A delayed head counts as tagged one tick after where it was placed in that round, and its slack
+  ends where it did. It doesn't try the ticks that it had shifted past, even where it outranks their
+  holders, and that can cost its activity. No setback is undone within a resolve.
+- A relative head's delay is a larger offset, so it stays the same if its anchor then moves.
 - When every broken activity would wait, the latest head is the one that's placed latest in that
   round, whatever its tag.
-- A month with 400 setbacks resolves in seconds if it's a real load. A contrived one may take
+- A month with 400 setbacks resolves in under 10 s if it's a real load, such as one with a crowded
+  pass each day, or with activities that run from one day into the next. A contrived one may take
   longer, and README.md keeps its figure for that.
 - The clock's last tick is the largest Int. Slack ends there, and a command whose offset goes past
   it is bumped. If that command is essential, it has failed, and has lost its tick to nobody.
