@@ -278,3 +278,93 @@ test "a lookup that fails in a later round fails the resolve" {
     by_rank(challenger, holder, tick)
   }) fails NoRule {}
 }
+
+// "on" shifts to 160, behind a table upload, so "off" meets the first of the burns.
+fn behind_an_upload(slack: Ticks, burns: Size) -> Load {
+  var load = Load {}
+  load.at("on", 5, 100, slack)
+  load.essential("off", 5, "on", 90)
+  for tick in 250..250 + burns { load.at("burn{tick}", 9, tick) }
+  for tick in 100..160 { load.at("row{tick}", 9, tick) }
+  load
+}
+
+// Lists commands that are named for their ticks, as in "row1@1 row2@2".
+fn run_of(name: Str, first: Tick, last: Tick) -> Text {
+  List.filled_by(last - first + 1, i => "{name}{first + i}@{first + i}").join(" ")
+}
+
+test "a head that has shifted is delayed from where it was placed" {
+  behind_an_upload(slack: each(1_000, 61), burns: 1).expect_answer(
+    "{run_of("row", 100, 159)} on@161 burn250@250 off@251",
+    set_back: "on +61, as off lost 250 to burn250",
+  )
+}
+
+test "a head that has shifted to the end of its slack is withdrawn with no delay" {
+  behind_an_upload(slack: 60, burns: 1).expect_answer(
+    "{run_of("row", 100, 159)} burn250@250",
+    bumped: "on is withdrawn; off went with on",
+    set_back: "on +0, as off lost 250 to burn250",
+  )
+}
+
+test "a head can be delayed 50 times, however many ticks that comes to" {
+  behind_an_upload(slack: 1_000, burns: 50).expect_answer(
+    "{run_of("row", 100, 159)} on@210 {run_of("burn", 250, 299)} off@300",
+    set_back: "on +110, as off lost 299 to burn299",
+  )
+  behind_an_upload(slack: 1_000, burns: 51).expect_answer(
+    "{run_of("row", 100, 159)} {run_of("burn", 250, 300)}",
+    bumped: "on is withdrawn; off went with on",
+    set_back: "on +110, as off lost 300 to burn300",
+  )
+}
+
+test "a relative head that has shifted is delayed from where it was placed" {
+  var load = Load {}
+  load.at("power", 5, 100)
+  load.optional("open", 5, "power", 10, slack: 5)
+  load.essential("close", 5, "open", 20)
+  load.at("trim1", 9, 110)
+  load.at("trim2", 9, 111)
+  load.at("burn", 9, 132)
+  load.at("ping", 0, 113, slack: 1)
+  load.expect_answer(
+    "power@100 trim1@110 trim2@111 open@113 ping@114 burn@132 close@133",
+    set_back: "open +3, as close lost 132 to burn",
+  )
+}
+
+test "a delayed head doesn't go back to a tick that it shifted past, even one that it would win" {
+  var load = Load {}
+  load.at("on", 5, 100, slack: 3)
+  load.essential("off", 5, "on", 90)
+  load.at("trim", 9, 100)
+  load.at("ping", 0, 101)
+  load.at("burn", 9, 192)
+  load.expect_answer(
+    "trim@100 ping@101 on@103 burn@192 off@193",
+    set_back: "on +3, as off lost 192 to burn",
+  )
+
+  load.queue.set_slack(load.ids["on"], 2)
+  load.expect_answer(
+    "trim@100 ping@101 burn@192",
+    bumped: "on is withdrawn; off went with on",
+    set_back: "on +0, as off lost 192 to burn",
+  )
+}
+
+test "a head that has shifted to the clock's last tick is withdrawn with no delay" {
+  last = Int.max_value()
+  var load = Load {}
+  load.at("on", 5, last - 1, slack: 9)
+  load.essential("off", 5, "on", 1)
+  load.at("trim", 9, last - 1)
+  load.expect_answer(
+    "trim@{last - 1}",
+    bumped: "on is withdrawn; off went with on",
+    set_back: "on +0, as off is past the clock",
+  )
+}
