@@ -95,23 +95,28 @@ fn Sweep.heads(self) -> Map<Id<T>, Id<T>> {
 }
 
 // Returns the setbacks for the next round.
-fn Sweep.next_setbacks<T: Owned + Copy>(self, broken: Broken<T>) -> Map<Id<T>, SetBack<T>> {
+fn Sweep.next_setbacks<T: Owned + Copy>(
+  self,
+  broken: Broken<T>,
+  earlier: ProofOnly<Rounds<T>>,
+) -> Map<Id<T>, SetBack<T>> {
   proved require @can_be_judged() and @round().is_summed_up_by(broken) and not broken.is_empty()
-  claim @round().leads_to(SpecMap.of(result))
+  claim @round().leads_to(earlier.list, SpecMap.of(result))
 
   var setbacks = copy @setbacks
   heads = @heads_to_set_back(broken)
   for done, head in heads {
     invariant every id: Id<T> {
       if heads[..done].has(id) {
-        setbacks.get(id) is some(setback) and @round().makes(id, setback)
+        setbacks.get(id) is some(setback)
+          and @round().makes(id, times_set_back(earlier.list, id), setback)
       } else {
         identical(setbacks.get(id), @setbacks.get(id))
       }
     }
 
     failed = broken.get(head)?.first() else panic("a broken activity has a failed command")
-    setbacks[head] = @set_back(head, failed)
+    setbacks[head] = @set_back(head, failed, earlier)
   }
 
   setbacks
@@ -206,9 +211,14 @@ fn Sweep.waits(self, head: Id<T>, failed: [Id<T>], nearest: Map<Id<T>, Id<T>>) -
 }
 
 // Delays a placed head by one more tick, or else withdraws it.
-fn Sweep.set_back<T: Owned + Copy>(self, head: Id<T>, failed: Id<T>) -> SetBack<T> {
+fn Sweep.set_back<T: Owned + Copy>(
+  self,
+  head: Id<T>,
+  failed: Id<T>,
+  earlier: ProofOnly<Rounds<T>>,
+) -> SetBack<T> {
   proved require @can_be_judged() and @ticks.has(head) and @round().is_first_to_break(failed, head)
-  claim @round().makes(head, result)
+  claim @round().makes(head, times_set_back(earlier.list, head), result)
 
   command = @queue.command(head)
   delay = @setbacks.get(head)?.delay else 0

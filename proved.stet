@@ -5,7 +5,7 @@ part proofs/ranks, proofs/repeats, proofs/repeated_rounds
 
 import ./cmdqueue {
   Answers, Contest, Id, Question, Queue, Reason, Round, Rounds, SetBack, Tag, Tick, Timeline,
-  delay_of, highest_rank_wins, setbacks_after, setbacks_of, ticks_of, were_given,
+  delay_of, highest_rank_wins, setbacks_after, setbacks_of, ticks_of, times_set_back, were_given,
 }
 
 // It may answer anything, change its mind between two calls, or fail.

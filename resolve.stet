@@ -127,7 +127,7 @@ pub fn Queue.resolve<T: Owned + Copy, E>(
   loop {
     invariant @allows(SpecMap.of(setbacks)) and @goes_through(earlier.list, SpecMap.of(setbacks))
     invariant follow_the_lookup(earlier.list) and account_for_the_questions(earlier.list)
-    decreases @setbacks_left(SpecMap.of(setbacks))
+    decreases @setbacks_left(earlier.list, SpecMap.of(setbacks))
 
     sweep = Sweep.run(self, setbacks, outranks)
     proof finished_sweep_is_possible(sweep, sweep.round())
@@ -156,9 +156,9 @@ pub fn Queue.resolve<T: Owned + Copy, E>(
       return timeline
     }
 
-    setbacks = sweep.next_setbacks(broken)
-    proof next_setbacks_are_allowed(sweep, SpecMap.of(setbacks))
-    proof setbacks_run_out(sweep.round(), SpecMap.of(setbacks))
+    setbacks = sweep.next_setbacks(broken, proof_only(earlier))
+    proof next_setbacks_are_allowed(earlier.list, sweep, SpecMap.of(setbacks))
+    proof setbacks_run_out(earlier.list, sweep.round(), SpecMap.of(setbacks))
     proof one_more_round(earlier.list, sweep.round(), SpecMap.of(setbacks))
     spec earlier = Rounds { list: earlier.list + [sweep.round()] }
   }

@@ -131,17 +131,28 @@ pub spec fn Round.sets_back(self, head: Id<T>) -> Bool {
     })
 }
 
-// True if this is what one more setback makes of the head's entry in the report.
-pub spec fn Round.makes(self, head: Id<T>, setback: SetBack<T>) -> Bool {
+pub spec fn times_set_back<T: Owned>(rounds: [Round<T>], head: Id<T>) -> Int {
+  rounds.count(round => round.sets_back(head))
+}
+
+// True if this is what one more setback makes of the head's entry in the report, when it has
+// already been delayed so many times. A delay takes its tag just past the tick where it was placed.
+pub spec fn Round.makes(self, head: Id<T>, times: Int, setback: SetBack<T>) -> Bool {
   opaque
   command = @queue.get(head) else return false
-  wanted = @wanted(head) else return false
+  placed = @ticks.get(head) else return false
   delay = delay_of(@setbacks, head) else return false
+  wanted = @wanted(head) else return false
+  tagged = wanted - delay
   setback.id == head
     and identical(setback.payload, command.payload)
     and setback.is_withdrawn
-      == (delay + 1 > command.slack or wanted + 1 > Int.max_value() or delay + 1 > 50)
-    and setback.delay == delay + Int(not setback.is_withdrawn)
+      == (placed + 1 > tagged + command.slack or placed + 1 > Int.max_value() or times >= 50)
+    and (if setback.is_withdrawn {
+      setback.delay == delay
+    } else {
+      tagged + setback.delay == placed + 1
+    })
     and @is_first_to_break(setback.failed, head)
     and @failed_for(setback.failed, setback.reason)
 }
@@ -162,11 +173,11 @@ pub spec fn Round.failed_for(self, id: Id<T>, reason: Reason<T>) -> Bool {
 }
 
 // True if some activity is broken, and these are the setbacks for the next round.
-pub spec fn Round.leads_to(self, next: SpecMap<Id<T>, SetBack<T>>) -> Bool {
+pub spec fn Round.leads_to(self, earlier: [Round<T>], next: SpecMap<Id<T>, SetBack<T>>) -> Bool {
   opaque
   (any head: Id<T> { @sets_back(head) }) and every id: Id<T> {
     if @sets_back(id) {
-      next.get(id) is some(setback) and @makes(id, setback)
+      next.get(id) is some(setback) and @makes(id, times_set_back(earlier, id), setback)
     } else {
       identical(next.get(id), @setbacks.get(id))
     }
@@ -185,7 +196,9 @@ pub spec fn Queue.goes_through(
   opaque
   (every round in rounds { identical(round.queue, self) and round.is_possible() })
     and (every id: Id<T> { not setbacks_after(rounds, 0, setbacks).has(id) })
-    and every i, round in rounds { round.leads_to(setbacks_after(rounds, i + 1, setbacks)) }
+    and every i, round in rounds {
+      round.leads_to(rounds[..i], setbacks_after(rounds, i + 1, setbacks))
+    }
 }
 
 // The setbacks once `count` of the rounds are over.

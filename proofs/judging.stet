@@ -7,8 +7,11 @@ spec fn Sweep.can_be_judged(self) -> Bool {
   @maps_agree()
     and @anchors_come_first()
     and @queue.allows(SpecMap.of(@setbacks))
-    and (every id, _ in @ticks {
-      @queue.commands.has(id) and @round().wanted(id) is some(wanted) and wanted <= Int.max_value()
+    and (every id, tick in @ticks {
+      @queue.get(id) is some(command)
+        and @delay(id) is some(delay)
+        and @round().wanted(id) is some(wanted)
+        and wanted <= tick <= wanted - delay + command.slack
     })
     and every id: Id<T> {
       if @round().has_failed(id)
@@ -73,29 +76,47 @@ proof fn nearest_tells_unsettled<T: Owned>(round: Round<T>, id: Id<T>, judged: I
 }
 
 // How many more times heads could be set back, which shows that the rounds end.
-spec fn Queue.setbacks_left(self, setbacks: SpecMap<Id<T>, SetBack<T>>) -> Int {
+spec fn Queue.setbacks_left(
+  self,
+  earlier: [Round<T>],
+  setbacks: SpecMap<Id<T>, SetBack<T>>,
+) -> Int {
   opaque
 
   claim result >= 0
 
-  @commands.ids().sum(id => chances_left(setbacks, id))
+  @commands.ids().sum(id => chances_left(earlier, setbacks, id))
 }
 
-spec fn chances_left<T: Owned>(setbacks: SpecMap<Id<T>, SetBack<T>>, id: Id<T>) -> Int {
-  if delay_of(setbacks, id) is some(delay) { max_delay + 1 - delay } else { 0 }
+spec fn chances_left<T: Owned>(
+  earlier: [Round<T>],
+  setbacks: SpecMap<Id<T>, SetBack<T>>,
+  id: Id<T>,
+) -> Int {
+  if delay_of(setbacks, id) is none { 0 } else { 1 + max(50 - times_set_back(earlier, id), 0) }
 }
 
-proof fn setbacks_run_out<T: Owned>(round: Round<T>, next: SpecMap<Id<T>, SetBack<T>>) {
-  require round.leads_to(next)
-  claim round.queue.setbacks_left(next) < round.queue.setbacks_left(round.setbacks)
+proof fn setbacks_run_out<T: Owned>(
+  earlier: [Round<T>],
+  round: Round<T>,
+  next: SpecMap<Id<T>, SetBack<T>>,
+) {
+  require round.leads_to(earlier, next)
+  claim round.queue.setbacks_left(earlier + [round], next)
+    < round.queue.setbacks_left(earlier, round.setbacks)
 
   prove every id: Id<T> {
-    chances_left(next, id) + Int(round.sets_back(id)) <= chances_left(round.setbacks, id)
+    chances_left(earlier + [round], next, id) + Int(round.sets_back(id))
+      <= chances_left(earlier, round.setbacks, id)
   }
 }
 
-proof fn next_setbacks_are_allowed<T: Owned>(sweep: Sweep<T>, next: SpecMap<Id<T>, SetBack<T>>) {
-  require sweep.can_be_judged() and sweep.round().leads_to(next)
+proof fn next_setbacks_are_allowed<T: Owned>(
+  earlier: [Round<T>],
+  sweep: Sweep<T>,
+  next: SpecMap<Id<T>, SetBack<T>>,
+) {
+  require sweep.can_be_judged() and sweep.round().leads_to(earlier, next)
   claim sweep.queue.allows(next)
 
   prove every head: Id<T> {
@@ -112,7 +133,7 @@ proof fn one_more_round<T: Owned>(
 ) {
   require round.queue.goes_through(earlier, round.setbacks)
     and round.is_possible()
-    and round.leads_to(next)
+    and round.leads_to(earlier, next)
   claim round.queue.goes_through(earlier + [round], next)
 }
 

@@ -190,11 +190,12 @@ proof fn setbacks_are_twins(
   a: Round<Text>,
   b: Round<Text>,
   head: Id<Text>,
+  times: Int,
   setback: SetBack<Text>,
   twin: SetBack<Text>,
 ) {
   require are_twin_rounds(twins, a, b) and b.is_possible()
-  require a.makes(head, setback) and b.makes(twins.of(head), twin)
+  require a.makes(head, times, setback) and b.makes(twins.of(head), times, twin)
   claim twins.are_same_setback(setback, twin)
 
   twins_pair_off(twins, a, b)
@@ -205,25 +206,35 @@ proof fn setbacks_are_twins(
   prove twins.are_same_reason(setback.reason, twin.reason)
 }
 
+spec fn have_same_counts(twins: Twins, xs: [Round<Text>], ys: [Round<Text>]) -> Bool {
+  every x: Id<Text> {
+    if twins.a.get(x) is not none { times_set_back(xs, x) == times_set_back(ys, twins.of(x)) }
+  }
+}
+
 proof fn next_rounds_start_alike(
   twins: Twins,
+  xs: [Round<Text>],
   a: Round<Text>,
+  ys: [Round<Text>],
   b: Round<Text>,
   next_a: SpecMap<Id<Text>, SetBack<Text>>,
   next_b: SpecMap<Id<Text>, SetBack<Text>>,
 ) {
   require are_twin_rounds(twins, a, b)
     and b.is_possible()
-    and a.leads_to(next_a)
-    and b.leads_to(next_b)
+    and have_same_counts(twins, xs, ys)
+    and a.leads_to(xs, next_a)
+    and b.leads_to(ys, next_b)
   claim have_same_setbacks(twins, next_a, next_b)
+  claim have_same_counts(twins, xs + [a], ys + [b])
 
   twins_are_set_back_alike(twins, a, b)
   prove every x: Id<Text> {
     if twins.a.get(x) is not none { is_same_entry(twins, next_a.get(x), next_b.get(twins.of(x))) }
   } by {
     if a.sets_back(x) and next_a.get(x) is some(setback) and next_b.get(twins.of(x)) is some(twin) {
-      setbacks_are_twins(twins, a, b, x, setback, twin)
+      setbacks_are_twins(twins, a, b, x, times_set_back(xs, x), setback, twin)
     }
   }
 }
@@ -256,7 +267,10 @@ proof fn nth_round_is_sound(
     every id: Id<Text> { not round.setbacks.has(id) }
   }
 
-  claim if i < earlier.size { round.leads_to(nth(earlier, last, i + 1).setbacks) }
+  claim if i < earlier.size {
+    round.leads_to(earlier[..i], nth(earlier, last, i + 1).setbacks)
+  }
+
   claim (i < earlier.size) == any head: Id<Text> { round.is_broken(head) }
 }
 
@@ -274,6 +288,7 @@ proof fn nth_rounds_are_twins(
     and is_history(ys, b, answers)
     and 0 <= i <= min(xs.size, ys.size)
   claim are_twin_rounds(twins, nth(xs, a, i), nth(ys, b, i))
+  claim have_same_counts(twins, xs[..i], ys[..i])
 
   nth_round_is_sound(xs, a, answers, i)
   nth_round_is_sound(ys, b, answers, i)
@@ -285,11 +300,15 @@ proof fn nth_rounds_are_twins(
     nth_round_is_sound(ys, b, answers, i - 1)
     next_rounds_start_alike(
       twins,
+      xs[..i - 1],
       nth(xs, a, i - 1),
+      ys[..i - 1],
       nth(ys, b, i - 1),
       nth(xs, a, i).setbacks,
       nth(ys, b, i).setbacks,
     )
+    prove identical(xs[..i], xs[..i - 1] + [nth(xs, a, i - 1)])
+    prove identical(ys[..i], ys[..i - 1] + [nth(ys, b, i - 1)])
   }
 
   rounds_end_alike(twins, nth(xs, a, i), nth(ys, b, i), answers)

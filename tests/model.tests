@@ -25,6 +25,7 @@ type Step =
 type Row {
   is_deleted: Bool = false,
   is_withdrawn: Bool = false,
+  delays: Int = 0,
   anchor: Int?,
   time: Int,
   slack: Int,
@@ -247,11 +248,14 @@ fn Both.model_rounds(
     if heads.is_empty() { return (rounds, setbacks) }
     for head in heads {
       edit row = rows[head]
-      if row.slack == 0 or row.time - @rows[head].time == 50 {
+      placed = round.ticks[head] else panic("a broken activity's head is placed")
+      late = placed + 1 - (wanted_tick(row, round.ticks) else panic("it's placed"))
+      if late > row.slack or row.delays == 50 {
         row.is_withdrawn = true
       } else {
-        row.time += 1
-        row.slack -= 1
+        row.time += late
+        row.slack -= late
+        row.delays += 1
       }
 
       failed = round.failed_in(head)[0]
