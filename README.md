@@ -94,17 +94,20 @@ It runs whole or not at all. An unmarked follower is optional, and may head its 
   of its failed commands lost its tagged tick to an unsettled command.
 - Each broken activity that doesn't wait is *set back*. If all would wait, just the one whose head
   is placed latest is.
-- A setback *delays* the head, which then counts as tagged one tick later, with one tick less slack.
-  If that would pass its slack, the clock's last tick or 50 ticks of delay in all, the head is
-  *withdrawn* instead. It then competes for nothing, and is bumped as `:withdrawn`.
+- A setback *delays* the head, which then counts as tagged one tick after the tick where it was
+  placed in that round. Its slack ends where it did, and for a relative head the delay is a larger
+  offset. If that would pass its slack or the clock's last tick, or if it has already been delayed
+  50 times, the head is *withdrawn* instead. It then competes for nothing, and is bumped as
+  `:withdrawn`.
 
 **A setback is never undone within a resolve, even if its cause goes away.** So a head can be late
-or withdrawn where the final timeline has room for its activity. The next resolve starts afresh.
+or withdrawn where the final timeline has room for its activity. Nor does a delayed head try the
+ticks that it had shifted past, even where it outranks their holders. The next resolve starts afresh.
 
 `set_back` lists each head that was set back, in the order of inserts, with its total `delay` and
-whether it `is_withdrawn`. `failed` is the earliest-inserted command that had failed at its last
-setback, and `reason` is why, in that round. A delayed head may still be bumped, for its delayed
-tick.
+whether it `is_withdrawn`. The delay is in ticks, so it may be more than 50, and a withdrawal adds
+none. `failed` is the earliest-inserted command that had failed at its last setback, and `reason` is
+why, in that round. A delayed head may still be bumped, for its delayed tick.
 
 If you delete an essential command, its activity runs without it, and without whatever hung off it.
 So deleting the middle of "on, shoot, off" leaves "on" running and "off" bumped until you move it.

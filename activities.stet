@@ -3,17 +3,15 @@
 
 part of cmdqueue
 
-// A head that would need more delay than this is withdrawn, however much slack it has.
-pub const max_delay = 50
-
-pub type Delay = Int where 0 <= it <= max_delay
+// A head that has been delayed this many times is withdrawn, however much slack it has.
+pub const max_delays = 50
 
 // A head that was delayed or withdrawn, since a command that's essential to it had failed.
 pub data SetBack<T: Owned> {
   id: Id<T>,
   payload: T,
   // How many ticks later it counts as tagged, in all. A withdrawal adds none.
-  delay: Delay,
+  delay: Ticks,
   is_withdrawn: Bool,
   // The earliest-inserted command that had failed at its last setback, and why, in that round.
   failed: Id<T>,
@@ -94,14 +92,17 @@ fn Sweep.heads(self) -> Map<Id<T>, Id<T>> {
   heads
 }
 
-// Returns the setbacks for the next round.
+// Returns the setbacks for the next round, and counts the delays among them.
 fn Sweep.next_setbacks<T: Owned + Copy>(
   self,
   broken: Broken<T>,
+  edit delays: Map<Id<T>, Int>,
   earlier: ProofOnly<Rounds<T>>,
 ) -> Map<Id<T>, SetBack<T>> {
   proved require @can_be_judged() and @round().is_summed_up_by(broken) and not broken.is_empty()
+  proved require counts_the_delays(delays, earlier.list, SpecMap.of(@setbacks))
   claim @round().leads_to(earlier.list, SpecMap.of(result))
+  claim counts_the_delays(delays, earlier.list + [@round()], SpecMap.of(result))
 
   var setbacks = copy @setbacks
   heads = @heads_to_set_back(broken)
@@ -115,8 +116,18 @@ fn Sweep.next_setbacks<T: Owned + Copy>(
       }
     }
 
+    invariant every id: Id<T> {
+      setbacks.get(id)?.is_withdrawn == true
+        or (delays.get(id) else 0) == times_set_back(earlier.list, id) + Int(heads[..done].has(id))
+    }
+
     failed = broken.get(head)?.first() else panic("a broken activity has a failed command")
-    setbacks[head] = @set_back(head, failed, earlier)
+    times = delays.get(head) else 0
+    prove not heads[..done].has(head) and @ticks.has(head)
+    prove times == times_set_back(earlier.list, head)
+    setback = @set_back(head, times, failed)
+    if not setback.is_withdrawn { delays[head] = times + 1 }
+    setbacks[head] = setback
   }
 
   setbacks
@@ -127,6 +138,7 @@ fn Sweep.heads_to_set_back(self, broken: Broken<T>) -> List<Id<T>> {
   proved require @can_be_judged() and @round().is_summed_up_by(broken) and not broken.is_empty()
   claim not result.is_empty() and every head in result { broken.has(head) }
   claim every id: Id<T> { result.has(id) == @round().sets_back(id) }
+  claim result.all_distinct(id => id)
 
   proof broken_heads_are_listed(@round(), broken)
   nearest = @nearest_broken_heads(broken)
@@ -135,6 +147,8 @@ fn Sweep.heads_to_set_back(self, broken: Broken<T>) -> List<Id<T>> {
     invariant every id: Id<T> {
       due.has(id) == (broken.has(id) and not _rest.has(id) and not @round().waits(id))
     }
+
+    invariant due.all_distinct(id => id)
 
     if not @waits(head, failed, nearest) { due.push(head) }
   }
@@ -210,24 +224,23 @@ fn Sweep.waits(self, head: Id<T>, failed: [Id<T>], nearest: Map<Id<T>, Id<T>>) -
   true
 }
 
-// Delays a placed head by one more tick, or else withdraws it.
-fn Sweep.set_back<T: Owned + Copy>(
-  self,
-  head: Id<T>,
-  failed: Id<T>,
-  earlier: ProofOnly<Rounds<T>>,
-) -> SetBack<T> {
+// Delays a placed head to the tick after its own, or else withdraws it. It has already been delayed
+// so many times.
+fn Sweep.set_back<T: Owned + Copy>(self, head: Id<T>, times: Int, failed: Id<T>) -> SetBack<T> {
   proved require @can_be_judged() and @ticks.has(head) and @round().is_first_to_break(failed, head)
-  claim @round().makes(head, times_set_back(earlier.list, head), result)
+  claim @round().makes(head, times, result)
+  claim result.is_withdrawn or times < max_delays
 
   command = @queue.command(head)
+  placed = @ticks.get(head) else panic("a broken activity's head is placed")
+  wanted = @wanted(head, command.tag) else panic("a command that's placed has a tag")
   delay = @setbacks.get(head)?.delay else 0
-  is_withdrawn =
-    delay >= min(command.slack, max_delay) or @wanted(head, command.tag) == Int.max_value()
+  lateness = delay + (placed - wanted)
+  is_withdrawn = lateness == command.slack or placed == Int.max_value() or times >= max_delays
   SetBack {
     id: head,
     payload: command.payload,
-    delay: if is_withdrawn { delay } else { delay + 1 },
+    delay: if is_withdrawn { delay } else { lateness + 1 },
     is_withdrawn,
     failed,
     reason: @reason_for(failed, @queue.command(failed).tag),

@@ -122,11 +122,12 @@ pub fn Queue.resolve<T: Owned + Copy, E>(
   }
 
   essentials = @essentials()
-  var setbacks = Map<Id<T>, SetBack<T>>()
+  var setbacks = Map<Id<T>, SetBack<T>>(), delays = Map<Id<T>, Int>()
   spec var earlier = Rounds<T> { list: [] }
   loop {
     invariant @allows(SpecMap.of(setbacks)) and @goes_through(earlier.list, SpecMap.of(setbacks))
     invariant follow_the_lookup(earlier.list) and account_for_the_questions(earlier.list)
+    invariant counts_the_delays(delays, earlier.list, SpecMap.of(setbacks))
     decreases @setbacks_left(earlier.list, SpecMap.of(setbacks))
 
     sweep = Sweep.run(self, setbacks, outranks)
@@ -156,7 +157,7 @@ pub fn Queue.resolve<T: Owned + Copy, E>(
       return timeline
     }
 
-    setbacks = sweep.next_setbacks(broken, proof_only(earlier))
+    setbacks = sweep.next_setbacks(broken, edit delays, proof_only(earlier))
     proof next_setbacks_are_allowed(earlier.list, sweep, SpecMap.of(setbacks))
     proof setbacks_run_out(earlier.list, sweep.round(), SpecMap.of(setbacks))
     proof one_more_round(earlier.list, sweep.round(), SpecMap.of(setbacks))

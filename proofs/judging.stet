@@ -75,6 +75,16 @@ proof fn nearest_tells_unsettled<T: Owned>(round: Round<T>, id: Id<T>, judged: I
   if round.placed_anchor(id) is some(anchor) { nearest_tells_unsettled(round, anchor, judged) }
 }
 
+spec fn counts_the_delays<T: Owned>(
+  delays: Map<Id<T>, Int>,
+  rounds: [Round<T>],
+  setbacks: SpecMap<Id<T>, SetBack<T>>,
+) -> Bool {
+  every id: Id<T> {
+    delay_of(setbacks, id) is none or (delays.get(id) else 0) == times_set_back(rounds, id)
+  }
+}
+
 // How many more times heads could be set back, which shows that the rounds end.
 spec fn Queue.setbacks_left(
   self,

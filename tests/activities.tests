@@ -138,7 +138,7 @@ test "the later of two heads is the one that's placed later, whatever their tags
   load.expect_answer(
     "burn@10 B@11 b1@50 b2@60",
     bumped: "A is withdrawn; a1 went with A; a2 went with A",
-    set_back: "A +2, as a2 lost 60 to b2",
+    set_back: "A +0, as a2 lost 60 to b2",
   )
 }
 
@@ -191,7 +191,7 @@ test "a setback stands when its cause goes away, even if the head's anchor goes 
   )
 }
 
-test "an activity that can never fit is withdrawn after 50 ticks of delay" {
+test "an activity that can never fit is withdrawn after 50 delays" {
   var load = Load {}
   load.at("on", 5, 100, slack: 1_000_000)
   load.essential("x", 5, "on", 10)
