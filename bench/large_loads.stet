@@ -135,6 +135,49 @@ fn month(trouble: Trouble) {
   check(withdrawn == if trouble is :no_fit { 400 } else { 0 }, "a delay mends what it can")
 }
 
+// The numbers that the ticket's months are drawn from.
+type Draws { x: Size = 1 }
+
+fn Draws.below(edit self, limit: Size) -> Size {
+  @x = (75 * @x + 74) % 65_537
+  @x % limit
+}
+
+// Each day, 13 of the 150 activities are tagged for the start of one pass. If the days overlap, a
+// recording runs from each into the next.
+fn crowded_month(do_days_overlap: Bool) {
+  var queue = Queue<Int>.new(0), draws = Draws {}
+  for day in 0..30 {
+    start = day * 86_400
+    for i in 0..150 {
+      head = queue.insert(draws.below(10), :at(start + if i < 13 { 0 } else { 550 * i }), slack: 60)
+      for k in 1..=4 {
+        rank = draws.below(10)
+        _ = queue.insert(rank, :after(head, 20 * k + 10 * draws.below(2)), is_essential: true)
+      }
+    }
+
+    for i in 0..450 { _ = queue.insert(0, :at(start + 1_000 + 97 * i), slack: 5) }
+    if do_days_overlap {
+      record = queue.insert(5, :at(start + 85_000))
+      _ = queue.insert(5, :after(record, 86_500), is_essential: true)
+    }
+  }
+
+  began = Clock.monotonic()
+  timeline = resolve(if do_days_overlap { "days that overlap" } else { "crowded passes" }, queue)
+  elapsed = Clock.monotonic() - began
+  check(
+    (timeline.placed.size, timeline.placed.sum(placed => placed.tick))
+      == if do_days_overlap { (35_805, 46_080_224_671) } else { (35_745, 45_997_361_671) },
+    "the ticket's commands are placed",
+  )
+  check(timeline.bumped.size == 255 and timeline.set_back.size == 352, "352 are set back")
+  check(timeline.set_back.count(setback => setback.is_withdrawn) == 38, "38 are withdrawn")
+  check(timeline.set_back.sum(setback => setback.delay) == 13_264, "the delays are the ticket's")
+  check(elapsed < 10s, "a real month takes seconds")
+}
+
 // Each link of a chain has a follower that fails. The links are one activity, or each heads its
 // own.
 fn deep_activities(size: Size, is_nested: Bool) {
@@ -157,6 +200,8 @@ fn main() {
   long_wait(500_000)
   late_followers(500_000)
   for trouble in Trouble.all { month(trouble) }
+  crowded_month(do_days_overlap: false)
+  crowded_month(do_days_overlap: true)
   deep_activities(500_000, is_nested: false)
   deep_activities(500_000, is_nested: true)
 }
