@@ -2,6 +2,7 @@
 // CPU time in steps, so the machine's speed doesn't matter.
 
 import cmdqueue { Queue, Tag, Timeline }
+import random
 import tasks
 
 const size = 3_000
@@ -90,4 +91,49 @@ test "work grows with the questions, and not with how many commands wait" (crowd
   timeline = resolve_promptly(queue)
   expect timeline.placed[..size].map(placed => placed.tick) == List.filled_by(size, tick => tick)
   expect timeline.placed.size + timeline.bumped.size == 3 * size
+}
+
+// How the commands that a pass's setbacks don't touch are tagged. Each kind has some before the
+// pass, one in the thick of it, and some after it.
+type Bystanders = absolute | after_the_epoch | one_chain | activities | activities_across_the_pass
+
+data Pass { seed: u64, hangs_off_the_epoch: Bool, has_endless_slack: Bool, bystanders: Bystanders }
+
+// The activities at the pass break each other, and the first can never fit, so there are at least
+// 50 rounds. There can't be more than 51 for each activity.
+test "a round's work grows with what its setbacks touch, and not with the queue" (pass: Pass) {
+  activities = 6
+  start = 100 * (size / 2) - 3
+  slack = if pass.has_endless_slack { Int.max_value() } else { 60 }
+  var queue = Queue<Int>.new(0), rng = random.new(pass.seed)
+  epoch = queue.insert(9, :at(0))
+  for number in 0..activities {
+    tag: Tag<Int> = if pass.hangs_off_the_epoch { :after(epoch, start) } else { :at(start) }
+    head = queue.insert(if number == 0 { 8 } else { rng.below(8) }, tag, slack)
+    for _ in 0..2 {
+      offset = if number == 0 { 10 } else { 5 + rng.below(10) }
+      _ = queue.insert(rng.below(8), :after(head, offset), is_essential: true)
+    }
+  }
+
+  var last = epoch
+  for number in 1..size {
+    tick = 100 * number
+    last = match pass.bystanders {
+      :after_the_epoch => queue.insert(9, :after(epoch, tick), slack)
+      :one_chain => queue.insert(9, :after(last, 100), slack)
+      :activities if number % 2 == 0 => queue.insert(9, :after(last, 100), is_essential: true)
+      :activities_across_the_pass if number % 2 == 0 =>
+        queue.insert(9, :after(last, 100 * size), is_essential: true)
+      :absolute | :activities | :activities_across_the_pass => queue.insert(9, :at(tick), slack)
+    }
+  }
+
+  crowd = 3 * activities
+  timeline = tasks.isolated(
+    limits: tasks.Limits { cpu: :total(time_per_command * (size + 51 * activities * crowd)) },
+    () => queue.resolve((challenger, holder, _) => challenger > holder),
+  )
+  expect timeline.placed.count(placed => placed.payload == 9) == size
+  expect not timeline.set_back.is_empty()
 }
