@@ -40,49 +40,101 @@ fn Queue.essentials(self) -> List<Id<T>> {
   ids
 }
 
+// Returns the placed commands that a round's verdict turns on: the anchor of each failed command,
+// the holder of the tick that it lost, and all that those hang off. Each comes after its anchor, so
+// one pass over them does for chains of any length.
+fn Sweep.involved(self, failed: [Id<T>]) -> List<Id<T>> {
+  proved require @can_be_judged() and @round().lists_failures(failed)
+  claim @involves_enough(result)
+
+  var found = Set<Id<T>>()
+  for done, id in failed {
+    invariant @has_whole_chains(found)
+    invariant every each in failed[..done] {
+      (if @queue.anchor_of(each) is some(anchor) { found.has(anchor) })
+        and if @lost_to(each) is some(holder) { found.has(holder) }
+    }
+
+    if @queue.anchor_of(id) is some(anchor) { @add_chain(anchor, edit found) }
+    if @lost_to(id) is some(holder) { @add_chain(holder, edit found) }
+  }
+
+  var involved = found.keys()
+  involved.sort_by(id => @tick_of(id))
+  proof anchors_are_listed_first(self, found, involved)
+  involved
+}
+
+// Adds a placed command, its anchor, that one's anchor, and so on.
+fn Sweep.add_chain(self, start: Id<T>, edit found: Set<Id<T>>) {
+  proved require @anchors_come_first() and @ticks.has(start) and @has_whole_chains(found)
+  claim @has_whole_chains(found) and found.has(start)
+  claim every id in old found { found.has(id) }
+
+  var link = start
+  while found.add(link) {
+    invariant @ticks.has(link) and (found.has(start) or link == start)
+    invariant every id in old found { found.has(id) }
+    invariant every id in found {
+      @ticks.has(id)
+        and if @queue.anchor_of(id) is some(anchor) { found.has(anchor) or anchor == link }
+    }
+
+    decreases @round().time(link) - Int.min_value()
+
+    link = @queue.anchor_of(link) else return
+  }
+}
+
+// Returns who has the tick that a command counts as tagged for.
+fn Sweep.lost_to(self, id: Id<T>) -> Id<T>? {
+  @holders.get(try @wanted(id, @queue.command(id).tag))
+}
+
+fn Sweep.tick_of(self, id: Id<T>) -> Tick { @ticks.get(id) else panic("the command is placed") }
+
 // An essential command has failed, and so broken its activity, if its anchor is placed and it
 // isn't.
-fn Sweep.broken(self, essentials: [Id<T>]) -> Broken<T> {
-  proved require @can_be_judged() and @queue.lists_essentials(essentials)
+fn Sweep.has_failed(self, essential: Id<T>) -> Bool {
+  not @ticks.has(essential) and @queue.anchor_of(essential) is some(anchor) and @ticks.has(anchor)
+}
+
+fn Sweep.broken(self, failed: [Id<T>], involved: [Id<T>]) -> Broken<T> {
+  proved require @can_be_judged() and @round().lists_failures(failed) and @involves_enough(involved)
   claim @round().is_summed_up_by(result)
+  claim every head, _ in result { involved.has(head) }
 
   var broken = Map<Id<T>, List<Id<T>>>()
-  if essentials.is_empty() { return broken }
-
-  heads = @heads()
-  for done, id in essentials {
-    invariant every head, failed in broken {
-      not failed.is_empty()
-        and @round().is_first_to_break(failed[0], head)
-        and every each in failed { @round().breaks(each, head) }
+  heads = @heads(involved)
+  for done, id in failed {
+    invariant every head, ids in broken {
+      not ids.is_empty()
+        and involved.has(head)
+        and @round().is_first_to_break(ids[0], head)
+        and every each in ids { @round().breaks(each, head) }
     }
 
-    invariant every each in essentials[..done] {
-      if @round().has_failed(each) {
-        broken.get(@round().head_of(each)) is some(failed) and failed.has(each)
-      }
+    invariant every each in failed[..done] {
+      broken.get(@round().head_of(each)) is some(ids) and ids.has(each)
     }
 
-    if not @ticks.has(id) and @queue.anchor_of(id) is some(anchor) and @ticks.has(anchor) {
-      broken.get_or_insert(heads.get(anchor) else anchor, []).push(id)
-    }
+    anchor = @queue.anchor_of(id) else panic("an essential command has an anchor")
+    broken.get_or_insert(heads.get(anchor) else anchor, []).push(id)
   }
 
   broken
 }
 
-// Returns the head of each essential command that's placed. An anchor has an earlier tick than its
-// followers, so one pass in tick order does for chains of any length.
-fn Sweep.heads(self) -> Map<Id<T>, Id<T>> {
-  proved require @maps_agree() and @anchors_come_first()
-  proved require every id, _ in @ticks { @queue.commands.has(id) }
-  claim every id, _ in @ticks { (result.get(id) else id) == @round().head_of(id) }
+// Returns the head of each of these commands that's essential.
+fn Sweep.heads(self, involved: [Id<T>]) -> Map<Id<T>, Id<T>> {
+  proved require @anchors_come_first() and @lists_anchors_first(involved)
+  claim every id in involved { (result.get(id) else id) == @round().head_of(id) }
+  claim every _, head in result { involved.has(head) }
 
   var heads = Map<Id<T>, Id<T>>()
-  for _, id in @holders {
-    invariant every done, tick in @ticks {
-      (heads.get(done) else done) == if _rest.has(tick) { done } else { @round().head_of(done) }
-    }
+  for done, id in involved {
+    invariant every each, head in heads { head == @round().head_of(each) and involved.has(head) }
+    invariant every each in involved[..done] { heads.has(each) or @round().head_of(each) == each }
 
     if @queue.command(id).is_essential and @queue.anchor_of(id) is some(anchor) {
       heads[id] = heads.get(anchor) else anchor
@@ -95,17 +147,19 @@ fn Sweep.heads(self) -> Map<Id<T>, Id<T>> {
 // Returns the setbacks for the next round, and counts the delays among them.
 fn Sweep.next_setbacks<T: Owned + Copy>(
   self,
-  broken: Broken<T>,
+  failures: [Id<T>],
   edit delays: Map<Id<T>, Int>,
   earlier: ProofOnly<Rounds<T>>,
 ) -> Map<Id<T>, SetBack<T>> {
-  proved require @can_be_judged() and @round().is_summed_up_by(broken) and not broken.is_empty()
+  proved require @can_be_judged() and @round().lists_failures(failures) and not failures.is_empty()
   proved require counts_the_delays(delays, earlier.list, SpecMap.of(@setbacks))
   claim @round().leads_to(earlier.list, SpecMap.of(result))
   claim counts_the_delays(delays, earlier.list + [@round()], SpecMap.of(result))
 
   var setbacks = copy @setbacks
-  heads = @heads_to_set_back(broken)
+  involved = @involved(failures)
+  broken = @broken(failures, involved)
+  heads = @heads_to_set_back(broken, involved)
   for done, head in heads {
     invariant every id: Id<T> {
       if heads[..done].has(id) {
@@ -134,14 +188,15 @@ fn Sweep.next_setbacks<T: Owned + Copy>(
 }
 
 // Returns the heads of the activities that don't wait, or the latest head if they all would.
-fn Sweep.heads_to_set_back(self, broken: Broken<T>) -> List<Id<T>> {
+fn Sweep.heads_to_set_back(self, broken: Broken<T>, involved: [Id<T>]) -> List<Id<T>> {
   proved require @can_be_judged() and @round().is_summed_up_by(broken) and not broken.is_empty()
+  proved require @involves_enough(involved) and every head, _ in broken { involved.has(head) }
   claim not result.is_empty() and every head in result { broken.has(head) }
   claim every id: Id<T> { result.has(id) == @round().sets_back(id) }
   claim result.all_distinct(id => id)
 
   proof broken_heads_are_listed(@round(), broken)
-  nearest = @nearest_broken_heads(broken)
+  nearest = @nearest_broken_heads(broken, involved)
   var due = List<Id<T>>()
   for head, failed in broken {
     invariant every id: Id<T> {
@@ -159,9 +214,7 @@ fn Sweep.heads_to_set_back(self, broken: Broken<T>) -> List<Id<T>> {
   }
 
   if not due.is_empty() { return due }
-  latest = broken.keys()
-      .max_by(head => @ticks.get(head) else panic("a broken activity's head is placed"))
-    else panic("some activity is broken")
+  latest = broken.keys().max_by(head => @tick_of(head)) else panic("some activity is broken")
   prove every head: Id<T> {
     if @round().is_broken(head) {
       @round().waits(head) and @round().time(head) <= @round().time(latest)
@@ -172,17 +225,18 @@ fn Sweep.heads_to_set_back(self, broken: Broken<T>) -> List<Id<T>> {
   [latest]
 }
 
-// For each placed command that is a broken activity's head or hangs off one, returns the nearest
+// For each of these commands that is a broken activity's head or hangs off one, returns the nearest
 // such head.
-fn Sweep.nearest_broken_heads(self, broken: Broken<T>) -> Map<Id<T>, Id<T>> {
-  proved require @maps_agree() and @anchors_come_first()
+fn Sweep.nearest_broken_heads(self, broken: Broken<T>, involved: [Id<T>]) -> Map<Id<T>, Id<T>> {
+  proved require @anchors_come_first() and @lists_anchors_first(involved)
   proved require every head: Id<T> { broken.has(head) == @round().is_broken(head) }
-  claim every id, _ in @ticks { result.get(id) == @round().nearest_broken(id) }
+  claim every id in involved { result.get(id) == @round().nearest_broken(id) }
 
   var nearest = Map<Id<T>, Id<T>>()
-  for _, id in @holders {
-    invariant every done, tick in @ticks {
-      nearest.get(done) == if _rest.has(tick) { none } else { @round().nearest_broken(done) }
+  for done, id in involved {
+    invariant every each, head in nearest { @round().nearest_broken(each) == head }
+    invariant every each in involved[..done] {
+      nearest.has(each) or @round().nearest_broken(each) is none
     }
 
     if broken.has(id) {
@@ -199,7 +253,14 @@ fn Sweep.nearest_broken_heads(self, broken: Broken<T>) -> Map<Id<T>, Id<T>> {
 fn Sweep.waits(self, head: Id<T>, failed: [Id<T>], nearest: Map<Id<T>, Id<T>>) -> Bool {
   proved require @can_be_judged() and @ticks.has(head)
   proved require every id: Id<T> { failed.has(id) == @round().breaks(id, head) }
-  proved require every id, _ in @ticks { nearest.get(id) == @round().nearest_broken(id) }
+  proved require if @queue.anchor_of(head) is some(anchor) {
+    nearest.get(anchor) == @round().nearest_broken(anchor)
+  }
+
+  proved require every id in failed {
+    if @lost_to(id) is some(holder) { nearest.get(holder) == @round().nearest_broken(holder) }
+  }
+
   claim result == @round().waits(head)
 
   prove every id: Id<T> {
@@ -217,7 +278,7 @@ fn Sweep.waits(self, head: Id<T>, failed: [Id<T>], nearest: Map<Id<T>, Id<T>>) -
   for done, id in failed {
     invariant every each in failed[..done] { @round().lost_to_unsettled(each, head) }
 
-    :no_free_tick(_, holder) = @reason_for(id, @queue.command(id).tag) else return false
+    holder = @lost_to(id) else return false
     if (nearest.get(holder) else head) == head { return false }
   }
 
@@ -232,7 +293,7 @@ fn Sweep.set_back<T: Owned + Copy>(self, head: Id<T>, times: Int, failed: Id<T>)
   claim result.is_withdrawn or times < max_delays
 
   command = @queue.command(head)
-  placed = @ticks.get(head) else panic("a broken activity's head is placed")
+  placed = @tick_of(head)
   wanted = @wanted(head, command.tag) else panic("a command that's placed has a tag")
   delay = @setbacks.get(head)?.delay else 0
   lateness = delay + (placed - wanted)

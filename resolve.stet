@@ -133,8 +133,8 @@ pub fn Queue.resolve<T: Owned + Copy, E>(
     sweep = Sweep.run(self, setbacks, outranks)
     proof finished_sweep_is_possible(sweep, sweep.round())
     proof finished_sweep_can_be_judged(sweep)
-    broken = sweep.broken(essentials)
-    if broken.is_empty() {
+    failed = essentials.filter(id => sweep.has_failed(id))
+    if failed.is_empty() {
       timeline = Timeline {
         placed: sweep.placed(),
         bumped: sweep.bumped(),
@@ -157,7 +157,7 @@ pub fn Queue.resolve<T: Owned + Copy, E>(
       return timeline
     }
 
-    setbacks = sweep.next_setbacks(broken, edit delays, proof_only(earlier))
+    setbacks = sweep.next_setbacks(failed, edit delays, proof_only(earlier))
     proof next_setbacks_are_allowed(earlier.list, sweep, SpecMap.of(setbacks))
     proof setbacks_run_out(earlier.list, sweep.round(), SpecMap.of(setbacks))
     proof one_more_round(earlier.list, sweep.round(), SpecMap.of(setbacks))

@@ -42,6 +42,43 @@ spec fn Queue.lists_essentials(self, ids: [Id<T>]) -> Bool {
   }
 }
 
+spec fn Round.lists_failures(self, ids: [Id<T>]) -> Bool {
+  (every id: Id<T> { ids.has(id) == @has_failed(id) }) and every j in 0..ids.size {
+    every i in 0..j { @queue.is_older(ids[i], ids[j]) }
+  }
+}
+
+spec fn Sweep.has_whole_chains(self, ids: Set<Id<T>>) -> Bool {
+  every id in ids {
+    @ticks.has(id) and if @queue.anchor_of(id) is some(anchor) { ids.has(anchor) }
+  }
+}
+
+spec fn Sweep.lists_anchors_first(self, ids: [Id<T>]) -> Bool {
+  every i, id in ids {
+    @ticks.has(id) and if @queue.anchor_of(id) is some(anchor) { ids[..i].has(anchor) }
+  }
+}
+
+proof fn anchors_are_listed_first<T: Owned>(sweep: Sweep<T>, found: Set<Id<T>>, ids: [Id<T>]) {
+  require sweep.anchors_come_first() and sweep.has_whole_chains(found)
+  require every id: Id<T> { ids.has(id) == found.has(id) }
+  require every j in 0..ids.size {
+    every i in 0..j { sweep.round().time(ids[i]) <= sweep.round().time(ids[j]) }
+  }
+
+  claim sweep.lists_anchors_first(ids)
+}
+
+spec fn Sweep.involves_enough(self, ids: [Id<T>]) -> Bool {
+  @lists_anchors_first(ids) and every id: Id<T> {
+    if @round().has_failed(id) {
+      (if @queue.anchor_of(id) is some(anchor) { ids.has(anchor) })
+        and if @lost_to(id) is some(holder) { ids.has(holder) }
+    }
+  }
+}
+
 spec fn Round.is_summed_up_by(self, broken: Broken<T>) -> Bool {
   (every head, failed in broken {
     not failed.is_empty()
