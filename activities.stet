@@ -21,36 +21,17 @@ pub data SetBack<T: Owned> {
 // The head of each broken activity, with its failed commands in the order of inserts.
 type Broken<T: Owned> = Map<Id<T>, List<Id<T>>>
 
-// Returns the essential commands, in the order in which they were inserted.
-fn Queue.essentials(self) -> List<Id<T>> {
-  claim @lists_essentials(result)
-
-  var ids = List<Id<T>>()
-  for position, command in @commands.values {
-    invariant every id: Id<T> {
-      ids.has(id) == (@is_essential(id) and @commands.position_of(id) < position)
-    }
-
-    invariant ids.all_distinct(id => id)
-
-    if command.is_essential { ids.push(@commands.id_at(position)) }
-  }
-
-  ids.sort_by(id => @command(id).sequence)
-  ids
-}
-
 // Returns the placed commands that a round's verdict turns on: the anchor of each failed command,
 // the holder of the tick that it lost, and all that those hang off. Each comes after its anchor, so
 // one pass over them does for chains of any length.
-fn Sweep.involved(self, failed: [Id<T>]) -> List<Id<T>> {
-  proved require @can_be_judged() and @round().lists_failures(failed)
+fn Sweep.involved(self) -> List<Id<T>> {
+  proved require @can_be_judged() and @round().lists_failures(@failed)
   claim @involves_enough(result)
 
   var found = Set<Id<T>>()
-  for done, id in failed {
+  for done, id in @failed {
     invariant @has_whole_chains(found)
-    invariant every each in failed[..done] {
+    invariant every each in @failed[..done] {
       (if @queue.anchor_of(each) is some(anchor) { found.has(anchor) })
         and if @lost_to(each) is some(holder) { found.has(holder) }
     }
@@ -87,9 +68,7 @@ fn Sweep.add_chain(self, start: Id<T>, edit found: Set<Id<T>>) {
 }
 
 // Returns who has the tick that a command counts as tagged for.
-fn Sweep.lost_to(self, id: Id<T>) -> Id<T>? {
-  @holders.get(try @wanted(id, @queue.command(id).tag))
-}
+fn Sweep.lost_to(self, id: Id<T>) -> Id<T>? { @holders.get(try @wanted(id)) }
 
 fn Sweep.tick_of(self, id: Id<T>) -> Tick { @ticks.get(id) else panic("the command is placed") }
 
@@ -99,14 +78,16 @@ fn Sweep.has_failed(self, essential: Id<T>) -> Bool {
   not @ticks.has(essential) and @queue.anchor_of(essential) is some(anchor) and @ticks.has(anchor)
 }
 
-fn Sweep.broken(self, failed: [Id<T>], involved: [Id<T>]) -> Broken<T> {
-  proved require @can_be_judged() and @round().lists_failures(failed) and @involves_enough(involved)
+fn Sweep.broken(self, involved: [Id<T>]) -> Broken<T> {
+  proved require @can_be_judged()
+    and @round().lists_failures(@failed)
+    and @involves_enough(involved)
   claim @round().is_summed_up_by(result)
   claim every head, _ in result { involved.has(head) }
 
   var broken = Map<Id<T>, List<Id<T>>>()
   heads = @heads(involved)
-  for done, id in failed {
+  for done, id in @failed {
     invariant every head, ids in broken {
       not ids.is_empty()
         and involved.has(head)
@@ -114,7 +95,7 @@ fn Sweep.broken(self, failed: [Id<T>], involved: [Id<T>]) -> Broken<T> {
         and every each in ids { @round().breaks(each, head) }
     }
 
-    invariant every each in failed[..done] {
+    invariant every each in @failed[..done] {
       broken.get(@round().head_of(each)) is some(ids) and ids.has(each)
     }
 
@@ -144,47 +125,76 @@ fn Sweep.heads(self, involved: [Id<T>]) -> Map<Id<T>, Id<T>> {
   heads
 }
 
-// Returns the setbacks for the next round, and counts the delays among them.
-fn Sweep.next_setbacks<T: Owned + Copy>(
-  self,
-  failures: [Id<T>],
-  edit delays: Map<Id<T>, Int>,
-  earlier: ProofOnly<Rounds<T>>,
-) -> Map<Id<T>, SetBack<T>> {
-  proved require @can_be_judged() and @round().lists_failures(failures) and not failures.is_empty()
-  proved require counts_the_delays(delays, earlier.list, SpecMap.of(@setbacks))
-  claim @round().leads_to(earlier.list, SpecMap.of(result))
-  claim counts_the_delays(delays, earlier.list + [@round()], SpecMap.of(result))
+// Sets back the heads that this round calls for, ready for the next.
+fn Sweep.set_back_heads<T: Owned + Copy>(edit self, earlier: ProofOnly<Rounds<T>>) {
+  proved require @is_at_rest()
+    and @can_be_judged()
+    and @round().lists_failures(@failed)
+    and not @failed.is_empty()
+  proved require counts_the_delays(@delays, earlier.list, SpecMap.of(@setbacks))
 
-  var setbacks = copy @setbacks
-  involved = @involved(failures)
-  broken = @broken(failures, involved)
-  heads = @heads_to_set_back(broken, involved)
-  for done, head in heads {
+  spec round = (old self).round()
+  claim round.leads_to(earlier.list, SpecMap.of(@setbacks)) and @is_ready_after(round)
+  claim counts_the_delays(@delays, earlier.list + [round], SpecMap.of(@setbacks))
+
+  due = @due_setbacks(earlier)
+  for done, setback in due {
+    invariant @is_ready_after(round)
+    invariant every each in due[..done] { identical(@setbacks.get(each.id), some(each)) }
     invariant every id: Id<T> {
-      if heads[..done].has(id) {
-        setbacks.get(id) is some(setback)
-          and @round().makes(id, times_set_back(earlier.list, id), setback)
-      } else {
-        identical(setbacks.get(id), @setbacks.get(id))
+      if not (any each in due[..done] { each.id == id }) {
+        identical(@setbacks.get(id), (old @setbacks).get(id))
+          and @delays.get(id) == (old @delays).get(id)
       }
     }
 
-    invariant every id: Id<T> {
-      setbacks.get(id)?.is_withdrawn == true
-        or (delays.get(id) else 0) == times_set_back(earlier.list, id) + Int(heads[..done].has(id))
+    invariant every each in due[..done] {
+      each.is_withdrawn or @delays.get(each.id) == times_set_back(earlier.list, each.id) + 1
+    }
+
+    if not setback.is_withdrawn { @delays[setback.id] = (@delays.get(setback.id) else 0) + 1 }
+    @apply(setback, proof_only(round))
+  }
+}
+
+// Has a setback count from the next round on.
+fn Sweep.apply<T: Owned + Copy>(edit self, setback: SetBack<T>, before: ProofOnly<Round<T>>) {
+  proved require @is_ready_after(before)
+    and @queue.allows(SpecMap.of(@setbacks).with_entry(setback.id, setback))
+  claim @is_ready_after(before)
+  claim every id: Id<T> {
+    identical(
+      @setbacks.get(id),
+      if id == setback.id { some(setback) } else { (old @setbacks).get(id) },
+    )
+  }
+
+  @note(setback.id)
+  @setbacks[setback.id] = setback
+  @note(setback.id)
+}
+
+// Returns the new entry in the report of each head that this round sets back.
+fn Sweep.due_setbacks<T: Owned + Copy>(self, earlier: ProofOnly<Rounds<T>>) -> List<SetBack<T>> {
+  proved require @can_be_judged() and @round().lists_failures(@failed) and not @failed.is_empty()
+  proved require counts_the_delays(@delays, earlier.list, SpecMap.of(@setbacks))
+  claim @round().calls_for(earlier.list, result)
+
+  involved = @involved()
+  broken = @broken(involved)
+  heads = @heads_to_set_back(broken, involved)
+  var due = List<SetBack<T>>()
+  for done, head in heads {
+    invariant due.size == done and every i, setback in due {
+      setback.id == heads[i]
+        and @round().makes(setback.id, times_set_back(earlier.list, setback.id), setback)
     }
 
     failed = broken.get(head)?.first() else panic("a broken activity has a failed command")
-    times = delays.get(head) else 0
-    prove not heads[..done].has(head) and @ticks.has(head)
-    prove times == times_set_back(earlier.list, head)
-    setback = @set_back(head, times, failed)
-    if not setback.is_withdrawn { delays[head] = times + 1 }
-    setbacks[head] = setback
+    due.push(@set_back(head, @delays.get(head) else 0, failed))
   }
 
-  setbacks
+  due
 }
 
 // Returns the heads of the activities that don't wait, or the latest head if they all would.
@@ -290,11 +300,10 @@ fn Sweep.waits(self, head: Id<T>, failed: [Id<T>], nearest: Map<Id<T>, Id<T>>) -
 fn Sweep.set_back<T: Owned + Copy>(self, head: Id<T>, times: Int, failed: Id<T>) -> SetBack<T> {
   proved require @can_be_judged() and @ticks.has(head) and @round().is_first_to_break(failed, head)
   claim @round().makes(head, times, result)
-  claim result.is_withdrawn or times < max_delays
 
   command = @queue.command(head)
   placed = @tick_of(head)
-  wanted = @wanted(head, command.tag) else panic("a command that's placed has a tag")
+  wanted = @wanted(head) else panic("a command that's placed has a tag")
   delay = @setbacks.get(head)?.delay else 0
   lateness = delay + (placed - wanted)
   is_withdrawn = lateness == command.slack or placed == Int.max_value() or times >= max_delays

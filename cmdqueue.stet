@@ -4,8 +4,8 @@
 pub module
 
 part resolve, activities, sweep, contest, rounds
-part proofs/chains, proofs/sweep_invariants, proofs/sweep_contests, proofs/sweep_results
-part proofs/judging
+part proofs/chains, proofs/sweep_invariants, proofs/sweep_contests, proofs/sweep_progress
+part proofs/sweep_results, proofs/judging
 
 must be proved
 must only panic explicitly

@@ -121,20 +121,24 @@ pub fn Queue.resolve<T: Owned + Copy, E>(
     }
   }
 
-  essentials = @essentials()
-  var setbacks = Map<Id<T>, SetBack<T>>(), delays = Map<Id<T>, Int>()
+  var sweep = Sweep.new(self)
   spec var earlier = Rounds<T> { list: [] }
+  spec var before = Round<T>.of_nothing()
   loop {
-    invariant @allows(SpecMap.of(setbacks)) and @goes_through(earlier.list, SpecMap.of(setbacks))
+    invariant identical(sweep.queue, self) and sweep.is_ready_after(before)
+    invariant @goes_through(earlier.list, SpecMap.of(sweep.setbacks))
+    invariant counts_the_delays(sweep.delays, earlier.list, SpecMap.of(sweep.setbacks))
     invariant follow_the_lookup(earlier.list) and account_for_the_questions(earlier.list)
-    invariant counts_the_delays(delays, earlier.list, SpecMap.of(setbacks))
-    decreases @setbacks_left(earlier.list, SpecMap.of(setbacks))
+    invariant every answers: Answers<T> {
+      if were_given(answers) { before.is_decided_by(answers) }
+    }
 
-    sweep = Sweep.run(self, setbacks, outranks)
-    proof finished_sweep_is_possible(sweep, sweep.round())
+    decreases @setbacks_left(earlier.list, SpecMap.of(sweep.setbacks))
+
+    sweep.run(proof_only(before), outranks)
+    proof resting_sweep_is_finished(sweep)
     proof finished_sweep_can_be_judged(sweep)
-    failed = essentials.filter(id => sweep.has_failed(id))
-    if failed.is_empty() {
+    if sweep.failed.is_empty() {
       timeline = Timeline {
         placed: sweep.placed(),
         bumped: sweep.bumped(),
@@ -144,8 +148,8 @@ pub fn Queue.resolve<T: Owned + Copy, E>(
       proof placements_obey_tags(sweep, timeline)
       proof reasons_are_true(sweep, timeline)
       proof timeline_has_the_ticks(sweep, timeline)
-      proof rivals_stay_rivals(sweep.round(), timeline.round(self), sweep.tick)
-      proof finished_sweep_is_possible(sweep, timeline.round(self))
+      proof rivals_stay_rivals(sweep.round(), timeline.round(self), Int.max_value())
+      proof like_rounds_are_possible(sweep.round(), timeline.round(self))
       proof same_ticks_same_wins(sweep.round(), timeline.round(self))
       proof same_setbacks_same_rounds(
         self,
@@ -157,11 +161,11 @@ pub fn Queue.resolve<T: Owned + Copy, E>(
       return timeline
     }
 
-    setbacks = sweep.next_setbacks(failed, edit delays, proof_only(earlier))
-    proof next_setbacks_are_allowed(earlier.list, sweep, SpecMap.of(setbacks))
-    proof setbacks_run_out(earlier.list, sweep.round(), SpecMap.of(setbacks))
-    proof one_more_round(earlier.list, sweep.round(), SpecMap.of(setbacks))
-    spec earlier = Rounds { list: earlier.list + [sweep.round()] }
+    spec before = sweep.round()
+    sweep.set_back_heads(proof_only(earlier))
+    proof setbacks_run_out(earlier.list, before, SpecMap.of(sweep.setbacks))
+    proof one_more_round(earlier.list, before, SpecMap.of(sweep.setbacks))
+    spec earlier = Rounds { list: earlier.list + [before] }
   }
 }
 
@@ -183,6 +187,7 @@ fn Sweep.placed<T: Owned + Copy>(self) -> List<Placed<T>> {
     placed.push(Placed { id, payload: @queue.command(id).payload, tick })
   }
 
+  placed.sort_by(each => each.tick)
   placed
 }
 
@@ -221,7 +226,7 @@ fn Sweep.reason_for(self, id: Id<T>, tag: Tag<T>) -> Reason<T> {
     if not @ticks.has(anchor) { return :anchor_bumped(anchor) }
   }
 
-  wanted = @wanted(id, tag) else return :past_end_of_clock
+  wanted = @wanted(id) else return :past_end_of_clock
   :no_free_tick(wanted, @holders.get(wanted) else panic("a tick that's wanted is always given out"))
 }
 

@@ -1,122 +1,304 @@
-// Gives out ticks from the earliest to the latest, skipping those that nobody can use. A tick is
-// never taken back, so the sweep ends however inconsistent the priority answers are.
+// Gives out ticks from the earliest to the latest. A tick's contest only depends on earlier ticks,
+// and a round never goes back to one, so it ends however inconsistent the priority answers are.
 //
-// An offset is never negative. So a relative command can stay out of the sweep until its anchor has
-// its final tick, and nothing that's been placed ever has to follow an anchor that shifts.
+// A crowd can take thousands of rounds, each of which changes very little. So a round starts from
+// the timeline of the one before, and only visits the ticks that a change can reach. When a command
+// comes to want another tick, the old one and the new one are both noted for a visit. In the first
+// round, every command is such a change.
 
 part of cmdqueue
 
-// A command that has no tick yet, and could take any from `wanted` to `last`.
-type Contender<T: Owned> { id: Id<T>, sequence: Int, wanted: Tick, last: Tick }
+// A command that could take any tick from `wanted` to `last`.
+type Contender<T: Owned> { id: Id<T>, wanted: Tick, last: Tick }
 
-// The order that settles a tie in rank.
-fn is_ahead<T: Owned>(a: Contender<T>, b: Contender<T>) -> Bool {
-  a.wanted < b.wanted or (a.wanted == b.wanted and a.sequence < b.sequence)
-}
+// This command has come to want this tick, or has stopped wanting it.
+type Change<T: Owned> { tick: Tick, id: Id<T> }
+
+fn is_earlier<T: Owned>(a: Change<T>, b: Change<T>) -> Bool { a.tick < b.tick }
 
 type Sweep<T: Owned> {
   queue: read Queue<T>,
-  // The heads that earlier rounds have delayed or withdrawn.
-  setbacks: Map<Id<T>, SetBack<T>>,
-  // Each earlier tick has been given out, or left empty for good.
-  tick: Tick,
-  // Those that the sweep hasn't reached.
-  upcoming: Heap<Contender<T>> = Heap(),
-  // Those that it has reached, in the order of `is_ahead`. One whose slack has run out stays until
-  // the next free tick, so that a tick which isn't free costs nothing for those who can't have it.
-  waiting: List<Contender<T>> = [],
-  // The relative commands that hang directly off each anchor, with their offsets.
-  followers: Map<Id<T>, List<(Id<T>, Ticks)>> = Map(),
-  // Who has each tick, in tick order, and the same the other way round.
+  // The relative commands that hang directly off each anchor.
+  followers: Map<Id<T>, List<Id<T>>>,
+  // The heads that earlier rounds have delayed or withdrawn, and how many times each was delayed.
+  setbacks: Map<Id<T>, SetBack<T>> = Map(),
+  delays: Map<Id<T>, Int> = Map(),
+  // Those at ticks that the round hasn't reached.
+  changes: Heap<Change<T>> = Heap(),
+  // Who has each tick, and the same the other way round. Where the round hasn't reached, these are
+  // still as the last round left them, except that `ticks` has any earlier tick that's been won.
   holders: Map<Tick, Id<T>> = Map(),
   ticks: Map<Id<T>, Tick> = Map(),
+  // Who wanted each tick and didn't get it, when it was last visited.
+  losers: Map<Tick, List<Id<T>>> = Map(),
+  // The commands that have failed, in the order of inserts. During a round, any that may have.
+  failed: List<Id<T>> = [],
 }
 
-// Gives out every tick, which is one round of `resolve`.
-fn Sweep.run<T: Owned, E>(
-  queue: Queue<T>,
-  take setbacks: Map<Id<T>, SetBack<T>>,
-  outranks: readonly fn(T, T, Tick) -> Bool fails E,
-) -> Sweep<T> fails E {
-  proved require queue.allows(SpecMap.of(setbacks))
-  claim if succeeds {
-    identical(result.queue, queue) and identical(result.setbacks, old setbacks)
+fn Sweep.new(queue: Queue<T>) -> Sweep<T> {
+  claim identical(result.queue, queue) and result.setbacks.is_empty() and result.delays.is_empty()
+  claim result.is_ready_after(Round.of_nothing())
+
+  var sweep = Sweep<T> { queue, followers: queue.followers(), changes: queue.absolute_tags() }
+  sweep.holders.reserve(queue.commands.size())
+  sweep.ticks.reserve(queue.commands.size())
+  sweep
+}
+
+// Returns the first round's changes. A relative command has none until its anchor is placed.
+fn Queue.absolute_tags(self) -> Heap<Change<T>> {
+  claim is_heap(result.items(), is_earlier)
+  claim every change in result.items() { @get(change.id)?.tag == :at(change.tick) }
+  claim every id: Id<T> {
+    if @get(id)?.tag is some(:at(tick)) { result.items().has(Change { tick, id }) }
   }
 
-  claim if succeeds { result.is_sound() and result.is_finished() }
-  claim if succeeds { asked_only_about_rivals(result.round(), result.tick) }
+  var changes = List<Change<T>>()
+  ids = @commands.ids()
+  for done, id in ids {
+    invariant every change in changes { @get(change.id)?.tag == :at(change.tick) }
+    invariant every each in ids[..done] {
+      if @get(each)?.tag is some(:at(tick)) { changes.has(Change { tick, id: each }) }
+    }
+
+    if @command(id).tag is :at(tick) { changes.push(Change { tick, id }) }
+  }
+
+  // A large heap misses the cache far less if it starts out sorted.
+  changes.sort_by_int(change => change.tick)
+  Heap.of(changes, is_earlier)
+}
+
+fn Queue.followers(self) -> Map<Id<T>, List<Id<T>>> {
+  claim @has_followers(result)
+
+  var followers = Map<Id<T>, List<Id<T>>>()
+  ids = @commands.ids()
+  for done, id in ids {
+    invariant every anchor, listed in followers {
+      every each in listed { @anchor_of(each) == anchor }
+    }
+
+    invariant every each in ids[..done] {
+      if @anchor_of(each) is some(anchor) {
+        followers.get(anchor) is some(listed) and listed.has(each)
+      }
+    }
+
+    if @anchor_of(id) is some(anchor) { followers.get_or_insert(anchor, []).push(id) }
+  }
+
+  followers
+}
+
+// Brings the timeline up to date with the setbacks, which is one round of `resolve`.
+fn Sweep.run<T: Owned, E>(
+  edit self,
+  before: ProofOnly<Round<T>>,
+  outranks: readonly fn(T, T, Tick) -> Bool fails E,
+) fails E {
+  proved require @is_ready_after(before)
+  claim if succeeds { @is_at_rest() and @round().lists_failures(@failed) }
+  claim if succeeds { asked_only_about_rivals(@round(), Int.max_value()) }
   claim if succeeds {
     every answers: Answers<T> {
-      if were_given(answers) { result.round().is_decided_by(answers) }
+      if were_given(answers) and before.is_decided_by(answers) { @round().is_decided_by(answers) }
     }
   }
 
-  var sweep = Sweep.start(queue, setbacks)
-  while sweep.find_next_contest() {
-    // The claims about slots and reasons follow from this, whichever command wins each contest.
-    invariant sweep.is_sound() and sweep.misses_nothing() and sweep.keeps_tie_order()
-    invariant asked_only_about_rivals(sweep.round(), sweep.tick)
-
-    // A contest only depends on earlier ticks, so a win stands whatever is awarded after it.
+  // Those that lost an earlier tick, in the order that settles a tie. One whose slack has run out
+  // stays until the next free tick, so that a tick which isn't free costs nothing for them.
+  var waiting = List<Contender<T>>()
+  var tick = @queue.horizon, is_quiet = true
+  spec var end = @queue.horizon
+  proof ready_is_at_the_horizon(self, before)
+  loop {
+    invariant end == tick and @has_reached(end, before) and @round().is_waited_by(end, waiting)
+    invariant if is_quiet { waiting.is_empty() and before.is_quiet_at(end) }
+    invariant asked_only_about_rivals(@round(), end - 1)
     invariant every answers: Answers<T> {
-      if were_given(answers) { sweep.round().is_decided_by(answers) }
+      if were_given(answers) and before.is_decided_by(answers) {
+        @round().is_decided_before(end, answers)
+      }
     }
 
-    decreases Int.max_value() - sweep.tick + Int(not sweep.holders.has(sweep.tick))
+    decreases Int.max_value() - tick
 
-    spec before = sweep.round()
-    proof waiting_has_the_bids(sweep)
-    winner = sweep.winner(outranks)
-    spec id = sweep.waiting[winner].id
-    sweep.award(winner)
-    proof award_adds_a_win(before, sweep.round(), id, sweep.tick)
-    proof rivals_stay_rivals(before, sweep.round(), sweep.tick)
+    if is_quiet {
+      next = @next_visit(tick)
+      spec skipped = end
+      spec end = if next is some(start) { start } else { Int.max_value() + 1 }
+      proof quiet_ticks_stand(self, before, skipped, end)
+      tick = next else break
+    }
+
+    spec found = self
+    was_taken = @holders.has(tick)
+    @visit(tick, edit waiting, outranks)
+    proof visit_reaches_further(found, self, before, tick)
+    spec end = tick + 1
+
+    // If nobody is waiting now, or was here in the last round, later ticks don't depend on these.
+    is_quiet = waiting.is_empty() and not was_taken
+    tick = tick.checked_add(1) else break
   }
 
-  sweep
+  proof last_tick_ends_the_round(self, before)
+  var failed = @failed.filter(id => @has_failed(id))
+  @queue.put_in_order(edit failed)
+  @failed = failed
 }
 
-fn Sweep.start(queue: Queue<T>, take setbacks: Map<Id<T>, SetBack<T>>) -> Sweep<T> {
-  proved require queue.allows(SpecMap.of(setbacks))
-  claim identical(result.queue, queue) and identical(result.setbacks, old setbacks)
-  claim result.is_sound() and result.misses_nothing()
-  claim result.keeps_tie_order() and result.ticks.is_empty()
+// Returns the tick of the next change, or the start of the taken ticks that lead up to it, since
+// those who lost one of them may compete for it.
+fn Sweep.next_visit(self, earliest: Tick) -> Tick? {
+  proved require @keeps_changes_from(earliest)
+  claim if result is some(start) {
+    start >= earliest
+      and @keeps_changes_from(start)
+      and (start == earliest or not @holders.has(start - 1))
+  } else {
+    @changes.items().is_empty()
+  }
 
-  var sweep = Sweep<T> { queue, setbacks, tick: queue.horizon }
-  ids = queue.commands.ids()
+  var start = try @changes.peek()?.tick
+  while start > earliest and @holders.has(start - 1) {
+    invariant start >= earliest and @keeps_changes_from(start)
+
+    start -= 1
+  }
+
+  start
+}
+
+// Holds the contest for one tick, and adds its losers to those who are waiting.
+fn Sweep.visit<T: Owned, E>(
+  edit self,
+  tick: Tick,
+  edit waiting: List<Contender<T>>,
+  outranks: readonly fn(T, T, Tick) -> Bool fails E,
+) fails E {
+  proved require @is_sound_before(tick) and @round().is_waited_by(tick, waiting)
+  claim if succeeds {
+    @is_visit_of(old self, tick) and @round().is_waited_by(tick + 1, waiting)
+  }
+
+  claim if succeeds and @holders.get(tick) is some(id) {
+    every answers: Answers<T> {
+      if were_given(answers) { (old self).contest(tick).is_won_by(id, answers) }
+    }
+  }
+
+  claim every ask<T>(challenger, holder, asked, _) returned _ {
+    asked == tick and (old self).contest(tick).are_rivals(challenger, holder)
+  }
+
+  spec start = self
+  var ids = @losers.swap_remove(tick) else []
+  if @holders.get(tick) is some(holder) { ids.push(holder) }
+  @call_up(tick, edit ids)
+
+  // One at an offset of 0 can't have its anchor's tick, but waits for a later one like any loser.
+  var tagged = @contenders_for(tick, ids)
+  tagged.retain(contender => not @is_anchored_at(contender.id, tick))
+  spec waited = waiting
+  winner = @winner(tick, tagged, edit waiting, outranks)
+  spec judged = self
+  @award(tick, winner)
+  spec awarded = self
+  ids.retain(id => id != winner)
+  @call_up(tick, edit ids)
+  if not ids.is_empty() {
+    losers = @contenders_for(tick, ids)
+    if not losers.is_empty() { @losers[tick] = losers.map(loser => loser.id) }
+    waiting.extend(losers)
+  }
+}
+
+// Adds the commands that have changes at this tick to `ids`, and puts them all in order.
+fn Sweep.call_up(edit self, tick: Tick, edit ids: List<Id<T>>) {
+  proved require @keeps_changes_from(tick) and @queue.has_all(ids)
+  claim @keeps_changes_from(tick + 1) and @queue.has_all(ids) and @queue.is_oldest_first(ids)
+  claim every id in old ids { ids.has(id) }
+  claim every change in (old @changes).items() {
+    if change.tick == tick { ids.has(change.id) } else { @changes.items().has(change) }
+  }
+
+  while @changes.peek() is some(next) and next.tick == tick {
+    invariant @keeps_changes_from(tick) and @queue.has_all(ids)
+    invariant every id in old ids { ids.has(id) }
+    invariant every change in (old @changes).items() {
+      @changes.items().has(change) or (change.tick == tick and ids.has(change.id))
+    }
+
+    ids.push(next.id)
+    @changes.pop(is_earlier)
+  }
+
+  @queue.put_in_order(edit ids)
+}
+
+// Puts commands in the order of their inserts, with each just once.
+fn Queue.put_in_order(self, edit ids: List<Id<T>>) {
+  proved require @has_all(ids)
+  claim @is_oldest_first(ids) and every id: Id<T> { ids.has(id) == (old ids).has(id) }
+
+  ids.sort_by(id => @command(id).sequence)
+  ids.dedup()
+}
+
+// Returns those of these commands that count as tagged for this tick.
+fn Sweep.contenders_for(self, tick: Tick, ids: [Id<T>]) -> List<Contender<T>> {
+  proved require @queue.has_all(ids) and @queue.is_oldest_first(ids)
+  claim @round().is_in_tie_order(result)
+  claim every contender in result {
+    contender.is_sound(@round()) and contender.wanted == tick and ids.has(contender.id)
+  }
+
+  claim every id in ids {
+    if @round().wanted(id) == tick {
+      any contender in result { contender.id == id }
+    }
+  }
+
+  var contenders = List<Contender<T>>()
   for done, id in ids {
-    invariant sweep.contenders_are_sound() and sweep.lists_only_followers()
-    invariant every other in ids[..done] {
-      sweep.accounts_for(other) and sweep.lists_as_follower(other)
+    invariant @round().is_in_tie_order(contenders)
+    invariant every contender in contenders {
+      contender.is_sound(@round()) and contender.wanted == tick and ids[..done].has(contender.id)
     }
 
-    invariant every other: Id<T> {
-      if not ids[..done].has(other) { sweep.entries(other) == 0 }
+    invariant every each in ids[..done] {
+      if @round().wanted(each) == tick {
+        any contender in contenders { contender.id == each }
+      }
     }
 
-    invariant every _, followers in sweep.followers {
-      every follower in followers { ids[..done].has(follower.0) }
-    }
-
-    command = queue.command(id)
-    match command.tag {
-      :at(tagged) =>
-        sweep.upcoming.push(sweep.contender(id, command, tagged) else continue, is_ahead)
-      :after(anchor, offset) => sweep.followers.get_or_insert(anchor, []).push((id, offset))
-    }
+    if @contender(id) is some(contender) and contender.wanted == tick { contenders.push(contender) }
   }
 
-  sweep
+  contenders
 }
 
-// Returns how a command that's tagged for this tick competes, or none if it's withdrawn or its
-// delay takes it past the clock's last tick.
-fn Sweep.contender(self, id: Id<T>, command: Command<T>, tagged: Tick) -> Contender<T>? {
-  wanted = try @delayed(id, tagged)
+// Returns how a command competes, or none if it's withdrawn, its anchor has no tick, or it's tagged
+// past the clock's last tick.
+fn Sweep.contender(self, id: Id<T>) -> Contender<T>? {
+  proved require @queue.commands.has(id)
+  claim if result is some(contender) {
+    contender.id == id and contender.is_sound(@round())
+  } else {
+    if @round().wanted(id) is some(wanted) { wanted > Int.max_value() }
+  }
+
+  command = @queue.command(id)
+  tagged = match command.tag {
+    :at(tick) => tick
+    :after(anchor, offset) => try (try @ticks.get(anchor)).checked_add(offset)
+  }
 
   // A delay uses up slack, so it leaves the last tick where it was. Slack that reaches past the
   // clock's last tick is as good as slack that ends there.
-  Contender { id, sequence: command.sequence, wanted, last: tagged.saturating_add(command.slack) }
+  Contender { id, wanted: try @delayed(id, tagged), last: tagged.saturating_add(command.slack) }
 }
 
 // The delay isn't added to an offset, since the sum might not fit where the tick does.
@@ -125,109 +307,89 @@ fn Sweep.delayed(self, id: Id<T>, tagged: Tick) -> Tick? {
   if setback.is_withdrawn { none } else { tagged.checked_add(setback.delay) }
 }
 
-// Returns the tick that a command counts as tagged for in this round, if it has one so far.
-fn Sweep.wanted(self, id: Id<T>, tag: Tag<T>) -> Tick? {
-  tagged = match tag {
-    :at(tick) => tick
-    :after(anchor, offset) => try (try @ticks.get(anchor)).checked_add(offset)
-  }
-
-  @delayed(id, tagged)
+// Returns the tick that a command counts as tagged for, if it has one.
+fn Sweep.wanted(self, id: Id<T>) -> Tick? {
+  if @queue.commands.has(id) { @contender(id)?.wanted } else { none }
 }
 
-// Moves on to the first empty tick that some command can take. Returns false if there's none.
-fn Sweep.find_next_contest(edit self) -> Bool {
-  proved require @is_sound() and @misses_nothing() and @keeps_tie_order()
-  claim @is_sound()
-
-  // This stands alone so that an importer's build can use it to remove a guard.
-  claim if result { not @waiting.is_empty() }
-  claim if result { @misses_nothing() and @is_at_contest() } else { @is_finished() }
-
-  claim if result { @has_called_up_all() and @keeps_tie_order() }
-  claim @tick >= old @tick
-  claim if result { @tick >= old @tick + Int((old @holders).has(old @tick)) }
-
-  if @holders.has(@tick) { @tick = @tick.checked_add(1) else return false }
-  loop {
-    invariant @is_sound() and @misses_nothing() and not @holders.has(@tick)
-    invariant @keeps_tie_order()
-    decreases Int.max_value() - @tick
-
-    @call_up()
-    if @is_tick_free() { @waiting.retain(contender => contender.last >= @tick) }
-    if not @waiting.is_empty() { return true }
-    @tick = @upcoming.peek()?.wanted else return false
-  }
+fn Sweep.is_anchored_at(self, id: Id<T>, tick: Tick) -> Bool {
+  @queue.anchor_of(id) is some(anchor) and @ticks.get(anchor) == tick
 }
 
-// Moves those that are tagged for this tick, or an earlier one, from `upcoming` to `waiting`.
-fn Sweep.call_up(edit self) {
-  proved require @is_sound() and @misses_nothing() and @keeps_tie_order()
-  claim @is_sound() and @misses_nothing() and @keeps_tie_order() and @has_called_up_all()
-
-  // A follower at an offset of 0 arrives a tick late, and may belong ahead of others that lost that
-  // tick. They go back to be sorted with it, which happens to each at most once.
-  while @upcoming.peek() is some(next) and @waiting.last() is some(last) and is_ahead(next, last) {
-    invariant @is_sound() and @misses_nothing()
-    invariant @keeps_tie_order()
-
-    @upcoming.push(last, is_ahead)
-    _ = @waiting.pop()
+// Returns who gets this tick: one of those that are tagged for it, or if it's free, one of those
+// that are waiting, who then leaves `waiting`.
+fn Sweep.winner<T: Owned, E>(
+  self,
+  tick: Tick,
+  tagged: [Contender<T>],
+  edit waiting: List<Contender<T>>,
+  outranks: readonly fn(T, T, Tick) -> Bool fails E,
+) -> Id<T>? fails E {
+  proved require @round().is_waited_by(tick, waiting) and @round().is_tagged_by(tick, tagged)
+  claim if succeeds {
+    @round().may_award(tick, result) and @round().is_left_waiting(tick, result, waiting)
   }
 
-  while @upcoming.peek() is some(next) and next.wanted <= @tick {
-    invariant @is_sound() and @misses_nothing()
-    invariant @keeps_tie_order()
-    invariant every ahead in @waiting {
-      every behind in @upcoming.items() { not is_ahead(behind, ahead) }
+  claim if succeeds and result is some(id) {
+    every answers: Answers<T> {
+      if were_given(answers) { @contest(tick).is_won_by(id, answers) }
     }
-
-    @waiting.push(next)
-    @upcoming.pop(is_ahead)
   }
+
+  claim every ask<T>(challenger, holder, asked, _) returned _ {
+    asked == tick and @contest(tick).are_rivals(challenger, holder)
+  }
+
+  if not tagged.is_empty() {
+    proof the_tagged_are_the_lineup(@round(), tick, tagged)
+    return tagged[@best(tick, tagged, outranks)].id
+  }
+
+  waiting.retain(contender => contender.last >= tick)
+  proof the_waiting_are_the_lineup(@round(), tick, waiting)
+  if waiting.is_empty() { return none }
+  waiting.remove(@best(tick, waiting, outranks)).id
 }
 
-// Returns true if nobody is tagged for this tick. Any who are would be at the end of `waiting`.
-fn Sweep.is_tick_free(self) -> Bool { @waiting.last()?.wanted != @tick }
-
-// Returns the position in `waiting` of the command that gets this tick.
-fn Sweep.winner<T: Owned, E>(self, outranks: readonly fn(T, T, Tick) -> Bool fails E) -> Size
-    fails E {
-  require not @waiting.is_empty()
-  proved require @lists_the_bids()
-  claim if succeeds { result < @waiting.size }
-  claim if succeeds { @tick <= @waiting[result].last }
+// Has each entrant in turn challenge the best so far, and returns the position of the one that's
+// left.
+fn Sweep.best<T: Owned, E>(
+  self,
+  tick: Tick,
+  entrants: [Contender<T>],
+  outranks: readonly fn(T, T, Tick) -> Bool fails E,
+) -> Size fails E {
+  require not entrants.is_empty()
+  proved require @contest(tick).is_lineup(ids_of(entrants))
+  claim if succeeds { result < entrants.size }
   claim if succeeds {
     every answers: Answers<T> {
-      if were_given(answers) { @contest(@tick).is_won_by(@waiting[result].id, answers) }
+      if were_given(answers) { @contest(tick).is_won_by(entrants[result].id, answers) }
     }
   }
 
-  claim before ask<T>(challenger, holder, tick, _) {
-    tick == @tick and @contest(tick).are_rivals(challenger, holder)
+  claim before ask<T>(challenger, holder, asked, _) {
+    asked == tick and @contest(tick).are_rivals(challenger, holder)
   }
 
-  claim every ask<T>(challenger, holder, tick, _) returned _ {
-    tick == @tick and @contest(tick).are_rivals(challenger, holder)
+  claim every ask<T>(challenger, holder, asked, _) returned _ {
+    asked == tick and @contest(tick).are_rivals(challenger, holder)
   }
 
-  // Those that lost an earlier tick come first, and only compete if this one is free.
-  first = if @is_tick_free() { 0 } else { @waiting.partition_point(other => other.wanted < @tick) }
-  proof entrants_are_at_the_end(self, first)
-  spec lineup = @waiting[first..].map(contender => contender.id)
-  proof the_end_is_the_lineup(self, first, lineup)
-  var holder = first
-  for challenger in first + 1..@waiting.size {
-    invariant first <= holder < challenger
+  spec lineup = ids_of(entrants)
+  var holder = 0
+  for challenger in 1..entrants.size {
+    invariant 0 <= holder < challenger
     invariant every answers: Answers<T> {
       if were_given(answers) {
-        @waiting[holder].id == @contest(@tick).best_of(lineup, challenger - first, answers)
+        entrants[holder].id == @contest(tick).best_of(lineup, challenger, answers)
       }
     }
 
-    proof entrants_are_rivals(@contest(@tick), @waiting[challenger].id, @waiting[holder].id)
-    if ask(@payload_at(challenger), @payload_at(holder), @tick, outranks) { holder = challenger }
+    proof entrants_are_rivals(@contest(tick), lineup[challenger], lineup[holder])
+    if ask(@payload_of(entrants[challenger]), @payload_of(entrants[holder]), tick, outranks) {
+      holder = challenger
+    }
   }
 
   holder
@@ -243,42 +405,89 @@ fn ask<T: Owned, E>(
   outranks(challenger, holder, tick)
 }
 
-fn Sweep.payload_at(self, position: Size) -> read T {
-  require position < @waiting.size
-
-  @queue.command(@waiting[position].id).payload
+fn Sweep.payload_of(self, contender: Contender<T>) -> read T {
+  @queue.command(contender.id).payload
 }
 
-// Gives this tick to the command at `position` in `waiting`, and brings in its followers.
-fn Sweep.award(edit self, position: Size) {
-  proved require @is_sound() and @misses_nothing() and @is_at_contest()
-  require position < @waiting.size
-  proved require @tick <= @waiting[position].last
-  claim @is_sound() and @misses_nothing()
-  claim @tick == old @tick and @holders.has(@tick)
+// Gives this tick to the winner, or leaves it empty. If the last round did the same, that changes
+// nothing, and so what hangs off the winner needs no visit.
+fn Sweep.award(edit self, tick: Tick, winner: Id<T>?) {
+  proved require @can_note_from(tick) and @maps_agree_before(tick)
+  proved require if winner is some(id) { @queue.commands.has(id) and @round().time(id) >= tick }
+  claim @can_note_from(tick) and @has_noted_changes_since(old self) and @is_award_of(old self, tick)
+  claim @holders.get(tick) == winner
+
+  holder = copy @holders.get(tick)
+  if winner == holder { return }
+
+  // The last round's holder may already have an earlier tick in this one.
+  spec start = self
+  if holder is some(id) and @ticks.get(id) == tick { @place(id, none, proof_only(tick)) }
+  if winner is some(id) {
+    @holders[tick] = id
+    @place(id, tick, proof_only(tick))
+  } else {
+    @holders.swap_remove(tick)
+  }
+}
+
+// Changes a command's tick, or takes it away, and so changes the ticks that its followers want.
+fn Sweep.place(edit self, id: Id<T>, tick: Tick?, reached: ProofOnly<Tick>) {
+  proved require @can_note_from(reached)
+    and @queue.commands.has(id)
+    and @round().time(id) >= reached
+  proved require tick is none or tick == reached
+  claim @can_note_from(reached) and @has_noted_changes_since(old self)
   claim every other: Id<T> {
-    @ticks.get(other)
-      == if other == (old @waiting)[position].id { some(@tick) } else { (old @ticks).get(other) }
+    @ticks.get(other) == if other == id { tick } else { (old @ticks).get(other) }
   }
 
-  claim if (old self).keeps_tie_order() { @keeps_tie_order() }
-
-  id = @waiting.remove(position).id
-  @holders[@tick] = id
-  @ticks[id] = @tick
-  followers = @followers.get(id) else return
-  for done, (follower, offset) in followers {
-    invariant @is_sound() and @skips_only_taken_ticks()
-    invariant if (old self).keeps_tie_order() { @keeps_tie_order() }
-    invariant every other: Id<T> {
-      @accounts_for(other) or any later in followers[done..] { later.0 == other }
-    }
-
-    invariant every later in followers[done..] {
-      @entries(later.0) == 0 and not @ticks.has(later.0)
-    }
-
-    tagged = @tick.checked_add(offset) else continue
-    @upcoming.push(@contender(follower, @queue.command(follower), tagged) else continue, is_ahead)
+  @note_followers(id, reached)
+  if tick is some(won) {
+    @ticks[id] = won
+    @note_followers(id, reached)
+  } else {
+    @ticks.swap_remove(id)
+    if @queue.command(id).is_essential { @failed.push(id) }
   }
+}
+
+// Notes the tick that each of an anchor's followers wants, and that an essential one may fail.
+fn Sweep.note_followers(edit self, anchor: Id<T>, reached: ProofOnly<Tick>) {
+  proved require @queue.has_followers(@followers)
+    and @keeps_changes_from(reached)
+    and @queue.are_essential(@failed)
+  proved require @round().time(anchor) >= reached
+  claim @keeps_changes_from(reached) and @queue.are_essential(@failed)
+  claim every change in (old @changes).items() { @changes.items().has(change) }
+  claim every id in old @failed { @failed.has(id) }
+  claim every id: Id<T> {
+    if @queue.anchor_of(id) == anchor and @ticks.has(anchor) {
+      @has_noted(id, @round().wanted(id)) and (@failed.has(id) or not @queue.is_essential(id))
+    }
+  }
+
+  followers = @followers.get(anchor) else return
+  if not @ticks.has(anchor) { return }
+  for done, id in followers {
+    invariant @keeps_changes_from(reached) and @queue.are_essential(@failed)
+    invariant every change in (old @changes).items() { @changes.items().has(change) }
+    invariant every each in old @failed { @failed.has(each) }
+    invariant every each in followers[..done] {
+      @has_noted(each, @round().wanted(each))
+        and (@failed.has(each) or not @queue.is_essential(each))
+    }
+
+    if @queue.command(id).is_essential { @failed.push(id) }
+    if @wanted(id) is some(tick) { @changes.push(Change { tick, id }, is_earlier) }
+  }
+}
+
+// Has the next round visit the tick that this command now wants.
+fn Sweep.note(edit self, id: Id<T>) {
+  proved require @keeps_changes_from(@queue.horizon) and @round().keeps_the_horizon()
+  claim @keeps_changes_from(@queue.horizon) and @has_noted(id, @round().wanted(id))
+  claim every change in (old @changes).items() { @changes.items().has(change) }
+
+  if @wanted(id) is some(tick) { @changes.push(Change { tick, id }, is_earlier) }
 }

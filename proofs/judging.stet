@@ -36,16 +36,8 @@ proof fn finished_sweep_can_be_judged<T: Owned>(sweep: Sweep<T>) {
   claim sweep.can_be_judged()
 }
 
-spec fn Queue.lists_essentials(self, ids: [Id<T>]) -> Bool {
-  (every id: Id<T> { ids.has(id) == @is_essential(id) }) and every j in 0..ids.size {
-    every i in 0..j { @is_older(ids[i], ids[j]) }
-  }
-}
-
 spec fn Round.lists_failures(self, ids: [Id<T>]) -> Bool {
-  (every id: Id<T> { ids.has(id) == @has_failed(id) }) and every j in 0..ids.size {
-    every i in 0..j { @queue.is_older(ids[i], ids[j]) }
-  }
+  @queue.is_oldest_first(ids) and every id: Id<T> { ids.has(id) == @has_failed(id) }
 }
 
 spec fn Sweep.has_whole_chains(self, ids: Set<Id<T>>) -> Bool {
@@ -122,6 +114,18 @@ spec fn counts_the_delays<T: Owned>(
   }
 }
 
+// True if the list has the new entry of each head that the round sets back, just once.
+spec fn Round.calls_for(self, earlier: [Round<T>], due: [SetBack<T>]) -> Bool {
+  not due.is_empty()
+    and due.all_distinct(setback => setback.id)
+    and (every id: Id<T> {
+      @sets_back(id) == any setback in due { setback.id == id }
+    })
+    and every setback in due {
+      @makes(setback.id, times_set_back(earlier, setback.id), setback)
+    }
+}
+
 // How many more times heads could be set back, which shows that the rounds end.
 spec fn Queue.setbacks_left(
   self,
@@ -155,21 +159,6 @@ proof fn setbacks_run_out<T: Owned>(
   prove every id: Id<T> {
     chances_left(earlier + [round], next, id) + Int(round.sets_back(id))
       <= chances_left(earlier, round.setbacks, id)
-  }
-}
-
-proof fn next_setbacks_are_allowed<T: Owned>(
-  earlier: [Round<T>],
-  sweep: Sweep<T>,
-  next: SpecMap<Id<T>, SetBack<T>>,
-) {
-  require sweep.can_be_judged() and sweep.round().leads_to(earlier, next)
-  claim sweep.queue.allows(next)
-
-  prove every head: Id<T> {
-    if sweep.round().is_broken(head) {
-      sweep.ticks.has(head) and not sweep.queue.is_essential(head)
-    }
   }
 }
 

@@ -2,71 +2,23 @@
 
 part of cmdqueue
 
-spec fn Sweep.round(self) -> Round<T> {
-  Round { queue: @queue, setbacks: SpecMap.of(@setbacks), ticks: SpecMap.of(@ticks) }
+spec fn ids_of<T: Owned>(contenders: [Contender<T>]) -> [Id<T>] {
+  contenders.map(contender => contender.id)
 }
 
-spec fn Sweep.contest(self, tick: Tick) -> Contest<T> { @round().contest(tick) }
-
-// Nobody who could take this tick is still in `upcoming`.
-spec fn Sweep.has_called_up_all(self) -> Bool {
-  every contender in @upcoming.items() { contender.wanted > @tick }
+proof fn the_tagged_are_the_lineup<T: Owned>(round: Round<T>, tick: Tick, tagged: [Contender<T>]) {
+  require round.is_tagged_by(tick, tagged) and not tagged.is_empty()
+  claim round.contest(tick).is_lineup(ids_of(tagged))
 }
 
-// True if `waiting` has each command that could take this tick, in the order that settles ties.
-spec fn Sweep.lists_the_bids(self) -> Bool {
-  contest = @contest(@tick)
-  (every contender in @waiting {
-    contest.bid(contender.id) == if @tick <= contender.last { some(contender.wanted) } else { none }
-  })
-    and @entrants_have_slack()
-    and (every contender in @waiting { contender.wanted <= @tick })
-    and (every id: Id<T> {
-      contest.bid(id) is none or any contender in @waiting { contender.id == id }
-    })
-    and @keeps_tie_order()
-}
-
-spec fn Sweep.keeps_tie_order(self) -> Bool {
-  (every contender in @upcoming.items() { contender.has_sequence_from(@queue) })
-    and (every contender in @waiting { contender.has_sequence_from(@queue) })
-    and every j in 0..@waiting.size {
-      every i in 0..j { is_ahead(@waiting[i], @waiting[j]) }
-    }
-}
-
-spec fn Contender.has_sequence_from(self, queue: Queue<T>) -> Bool {
-  queue.commands.get(@id) is some(command) and command.sequence == @sequence
-}
-
-proof fn waiting_has_the_bids<T: Owned>(sweep: Sweep<T>) {
-  require sweep.is_sound() and sweep.misses_nothing() and sweep.is_at_contest()
-  require sweep.has_called_up_all() and sweep.keeps_tie_order()
-  claim sweep.lists_the_bids()
-}
-
-proof fn entrants_are_at_the_end<T: Owned>(sweep: Sweep<T>, first: Size) {
-  require sweep.lists_the_bids()
-  require first
-    == if sweep.is_tick_free() {
-      0
-    } else {
-      sweep.waiting.partition_point(other => other.wanted < sweep.tick)
-    }
-
-  claim every position, contender in sweep.waiting {
-    sweep.contest(sweep.tick).is_entrant(contender.id) == (position >= first)
-  }
-}
-
-proof fn the_end_is_the_lineup<T: Owned>(sweep: Sweep<T>, first: Size, lineup: [Id<T>]) {
-  require sweep.lists_the_bids() and first < sweep.waiting.size
-  require every position, contender in sweep.waiting {
-    sweep.contest(sweep.tick).is_entrant(contender.id) == (position >= first)
-  }
-
-  require lineup == sweep.waiting[first..].map(contender => contender.id)
-  claim sweep.contest(sweep.tick).is_lineup(lineup)
+proof fn the_waiting_are_the_lineup<T: Owned>(
+  round: Round<T>,
+  tick: Tick,
+  waiting: [Contender<T>],
+) {
+  require round.is_waited_by(tick, waiting) and round.contest(tick).is_free()
+  require every contender in waiting { contender.last >= tick }
+  claim round.contest(tick).is_lineup(ids_of(waiting))
 }
 
 proof fn entrants_are_rivals<T: Owned>(contest: Contest<T>, a: Id<T>, b: Id<T>) {
@@ -90,7 +42,7 @@ proof fn only_the_past_matters<T: Owned>(a: Contest<T>, b: Contest<T>) {
 }
 
 // Each question so far was about rivals for a tick that's no later than `last`.
-spec fn asked_only_about_rivals<T: Owned>(round: Round<T>, last: Tick) -> Bool {
+spec fn asked_only_about_rivals<T: Owned>(round: Round<T>, last: Int) -> Bool {
   every ask<T>(challenger, holder, tick, _) returned _ {
     tick <= last and round.contest(tick).are_rivals(challenger, holder)
   }
@@ -149,23 +101,6 @@ proof fn wins_stand<T: Owned>(before: Round<T>, after: Round<T>, last: Tick) {
   }
 }
 
-proof fn award_adds_a_win<T: Owned>(before: Round<T>, after: Round<T>, winner: Id<T>, tick: Tick) {
-  require identical(before.queue, after.queue) and identical(before.setbacks, after.setbacks)
-  require not before.ticks.has(winner) and every _, earlier in before.ticks { earlier <= tick }
-  require every id: Id<T> {
-    after.ticks.get(id) == if id == winner { some(tick) } else { before.ticks.get(id) }
-  }
-
-  claim agree_before(before, after, tick)
-  claim every answers: Answers<T> {
-    if before.is_decided_by(answers) and before.contest(tick).is_won_by(winner, answers) {
-      after.is_decided_by(answers)
-    }
-  }
-
-  wins_stand(before, after, tick)
-}
-
 // True if the rounds differ at most in the order of their maps.
 spec fn Round.is_like(self, other: Round<T>) -> Bool {
   identical(@queue, other.queue)
@@ -182,10 +117,9 @@ proof fn same_ticks_same_wins<T: Owned>(a: Round<T>, b: Round<T>) {
   wins_stand(a, b, Int.max_value())
 }
 
-proof fn finished_sweep_is_possible<T: Owned>(sweep: Sweep<T>, round: Round<T>) {
-  require sweep.maps_agree() and sweep.placements_are_sound() and sweep.is_finished()
-  require sweep.round().is_like(round)
-  claim round.is_possible()
+proof fn like_rounds_are_possible<T: Owned>(a: Round<T>, b: Round<T>) {
+  require a.is_like(b) and a.is_possible()
+  claim b.is_possible()
 }
 
 proof fn timeline_has_the_ticks<T: Owned>(sweep: Sweep<T>, timeline: Timeline<T>) {

@@ -2,136 +2,268 @@
 
 part of cmdqueue
 
-spec fn Sweep.is_sound(self) -> Bool {
-  @tick >= @queue.horizon
-    and @delays_fit()
+spec fn Sweep.round(self) -> Round<T> {
+  Round { queue: @queue, setbacks: SpecMap.of(@setbacks), ticks: SpecMap.of(@ticks) }
+}
+
+spec fn Sweep.contest(self, tick: Tick) -> Contest<T> { @round().contest(tick) }
+
+// What the first round starts from. Nothing was queued, so each tag is a change.
+spec fn Round.of_nothing() -> Round<T> {
+  Round {
+    queue: Queue<T>.new(0),
+    setbacks: SpecMap<Id<T>, SetBack<T>>(),
+    ticks: SpecMap<Id<T>, Tick>(),
+  }
+}
+
+// True if a round is over.
+spec fn Sweep.is_at_rest(self) -> Bool {
+  @is_sound_before(Int.max_value() + 1) and @round().is_possible()
+}
+
+// True if a round can start, and `before` is the last one.
+spec fn Sweep.is_ready_after(self, before: Round<T>) -> Bool {
+  @can_note_from(@queue.horizon)
+    and @queue.allows(SpecMap.of(@setbacks))
     and @maps_agree()
-    and @placements_are_sound()
-    and @contenders_are_sound()
-    and @lists_only_followers()
+    and @files_everyone()
+    and before.is_possible()
+    and (every id: Id<T> { @ticks.get(id) == before.ticks.get(id) })
+    and @notes_what_differs(before, @queue.horizon)
 }
 
-spec fn Sweep.delays_fit(self) -> Bool {
-  every id, setback in @setbacks {
-    @queue.commands.get(id) is some(command) and setback.delay <= command.slack
+// True if the ticks before `end` have been given out, and the rest are as `before` left them.
+spec fn Sweep.has_reached(self, end: Int, before: Round<T>) -> Bool {
+  @is_sound_before(end)
+    and before.is_possible()
+    and @round().follows_from(end, before)
+    and (every tick, id in @holders { tick < end or before.ticks.get(id) == tick })
+    and (every id, tick in before.ticks { tick < end or @holders.get(tick) == id })
+    and @notes_what_differs(before, end)
+}
+
+spec fn Round.follows_from(self, end: Int, before: Round<T>) -> Bool {
+  every id: Id<T> {
+    @time(id) < end
+      or @ticks.get(id) == if before.time(id) >= end { before.ticks.get(id) } else { none }
   }
 }
 
-spec fn Sweep.delay(self, id: Id<T>) -> Int? { delay_of(SpecMap.of(@setbacks), id) }
-
-// The tick that a command is tagged for, before any delay, once its anchor has been placed.
-spec fn tagged_tick<T: Owned>(queue: Queue<T>, ticks: Map<Id<T>, Tick>, id: Id<T>) -> Int? {
-  match try queue.commands.get(id)?.tag {
-    :at(tick) => tick
-    :after(anchor, offset) => (try ticks.get(anchor)) + offset
-  }
+spec fn Sweep.is_sound_before(self, end: Int) -> Bool {
+  @can_note_from(end)
+    and @queue.allows(SpecMap.of(@setbacks))
+    and @maps_agree_before(end)
+    and @files_everyone()
+    and @round().is_possible_before(end)
 }
 
-spec fn Sweep.maps_agree(self) -> Bool {
-  order = @holders.entry_list()
-  (every j in 0..order.size {
-    every i in 0..j { order[i].key < order[j].key }
-  })
-    and (every tick, id in @holders { tick <= @tick and @ticks.get(id) == tick })
-    and every id, tick in @ticks { @holders.get(tick) == id }
-}
-
-spec fn Sweep.placements_are_sound(self) -> Bool {
-  every id, tick in @ticks {
-    @queue.commands.get(id) is some(command)
-      and next_link(@queue.commands, id) != id
-      and tagged_tick(@queue, @ticks, id) is some(tagged)
-      and @delay(id) is some(delay)
-      and @queue.horizon <= tagged + delay <= tick <= tagged + command.slack
-      and is_taken(@holders, tagged + delay, tick - 1)
-  }
-}
-
-// How many times a command is in `upcoming` and `waiting`.
-spec fn Sweep.entries(self, id: Id<T>) -> Int {
-  @upcoming.items().count(contender => contender.id == id)
-    + @waiting.count(contender => contender.id == id)
-}
-
-spec fn Sweep.contenders_are_sound(self) -> Bool {
-  (every id: Id<T> { @entries(id) <= 1 })
-    and (every contender in @upcoming.items() { contender.is_sound(@queue, @setbacks, @ticks) })
-    and every contender in @waiting {
-      contender.is_sound(@queue, @setbacks, @ticks) and contender.wanted <= @tick
+spec fn Round.is_possible_before(self, end: Int) -> Bool {
+  (every id, tick in @ticks { tick >= end or @contest(tick).bid(id) is not none })
+    and every tick: Tick {
+      every id: Id<T> {
+        tick >= end or @contest(tick).bid(id) is none or @contest(tick).is_awarded()
+      }
     }
 }
 
-spec fn Contender.is_sound(
-  self,
-  queue: Queue<T>,
-  setbacks: Map<Id<T>, SetBack<T>>,
-  ticks: Map<Id<T>, Tick>,
-) -> Bool {
-  queue.commands.get(@id) is some(command)
-    and not ticks.has(@id)
-    and tagged_tick(queue, ticks, @id) is some(tagged)
-    and delay_of(SpecMap.of(setbacks), @id) is some(delay)
-    and @wanted == tagged + delay
-    and queue.horizon <= @wanted <= @last
-    and @last == min(tagged + command.slack, Int.max_value())
+spec fn Round.is_decided_before(self, end: Int, answers: Answers<T>) -> Bool {
+  every id, tick in @ticks { tick >= end or @contest(tick).is_won_by(id, answers) }
 }
 
-spec fn Sweep.lists_only_followers(self) -> Bool {
-  every anchor, followers in @followers {
-    (every follower in followers {
-      @queue.commands.get(follower.0)?.tag is some(:after(id, offset))
-        and id == anchor
-        and offset == follower.1
-    })
-      and every j in 0..followers.size {
-        every i in 0..j { followers[i].0 != followers[j].0 }
+spec fn Round.keeps_the_horizon(self) -> Bool {
+  every id, tick in @ticks { @queue.commands.has(id) and tick >= @queue.horizon }
+}
+
+spec fn Sweep.maps_agree(self) -> Bool { @maps_agree_before(Int.max_value() + 1) }
+
+spec fn Sweep.maps_agree_before(self, end: Int) -> Bool {
+  (every id, tick in @ticks { @holders.get(tick) == id })
+    and every tick, id in @holders { @ticks.get(id) == tick or @round().time(id) < end <= tick }
+}
+
+// All that's needed to note changes at `end` or later.
+spec fn Sweep.can_note_from(self, end: Int) -> Bool {
+  end >= @queue.horizon
+    and @round().keeps_the_horizon()
+    and @queue.has_followers(@followers)
+    and @keeps_changes_from(end)
+    and @queue.are_essential(@failed)
+    and every id: Id<T> { not @round().has_failed(id) or @failed.has(id) }
+}
+
+spec fn Queue.has_followers(self, followers: Map<Id<T>, List<Id<T>>>) -> Bool {
+  (every anchor, ids in followers {
+    every id in ids { @anchor_of(id) == anchor }
+  })
+    and every id: Id<T> {
+      if @anchor_of(id) is some(anchor) { followers.get(anchor) is some(ids) and ids.has(id) }
+    }
+}
+
+spec fn Queue.has_all(self, ids: [Id<T>]) -> Bool {
+  every id in ids { @commands.has(id) }
+}
+
+spec fn Queue.are_essential(self, ids: [Id<T>]) -> Bool {
+  every id in ids { @is_essential(id) }
+}
+
+spec fn Queue.is_oldest_first(self, ids: [Id<T>]) -> Bool {
+  every j in 0..ids.size {
+    every i in 0..j { @is_older(ids[i], ids[j]) }
+  }
+}
+
+spec fn Sweep.keeps_changes_from(self, end: Int) -> Bool {
+  is_heap(@changes.items(), is_earlier)
+    and every change in @changes.items() { change.tick >= end and @queue.commands.has(change.id) }
+}
+
+// True if there's a change for the command at this tick, or the clock has no such tick.
+spec fn Sweep.has_noted(self, id: Id<T>, wanted: Int?) -> Bool {
+  tick = wanted else return true
+  tick > Int.max_value()
+    or any change in @changes.items() { change.tick == tick and change.id == id }
+}
+
+// A visit to the tick that a command wants would find it.
+spec fn Sweep.files_everyone(self) -> Bool {
+  (every _, ids in @losers { @queue.has_all(ids) }) and every id: Id<T> {
+    if @round().wanted(id) is some(tick) and tick <= Int.max_value() {
+      @has_noted(id, tick)
+        or @holders.get(tick) == id
+        or (@losers.get(tick) is some(ids) and ids.has(id))
+    }
+  }
+}
+
+// True if the command could take the same ticks in both rounds.
+spec fn Round.tags_alike(self, other: Round<T>, id: Id<T>) -> Bool {
+  identical(@queue, other.queue)
+    and @wanted(id) == other.wanted(id)
+    and delay_of(@setbacks, id) == delay_of(other.setbacks, id)
+}
+
+// Where a tag has changed since `before`, the old tick and the new one are each noted or passed.
+spec fn Sweep.notes_what_differs(self, before: Round<T>, end: Int) -> Bool {
+  every id: Id<T> {
+    @round().tags_alike(before, id)
+      or (@covers(id, before.wanted(id), end) and @covers(id, @round().wanted(id), end))
+  }
+}
+
+spec fn Sweep.covers(self, id: Id<T>, wanted: Int?, end: Int) -> Bool {
+  @has_noted(id, wanted) or (wanted is some(tick) and tick < end)
+}
+
+// True if no change has been dropped since `was`, and each new one has been noted.
+spec fn Sweep.has_noted_changes_since(self, was: Sweep<T>) -> Bool {
+  (every change in was.changes.items() { @changes.items().has(change) }) and every id: Id<T> {
+    @round().tags_alike(was.round(), id)
+      or (@has_noted(id, was.round().wanted(id)) and @has_noted(id, @round().wanted(id)))
+  }
+}
+
+// True if the timeline is that of `was`, but for who has this tick.
+spec fn Sweep.is_award_of(self, was: Sweep<T>, tick: Tick) -> Bool {
+  (every other: Tick {
+    other == tick or @holders.get(other) == was.holders.get(other)
+  }) and @round().is_award_of(was.round(), tick, @holders.get(tick))
+}
+
+spec fn Round.is_award_of(self, was: Round<T>, tick: Tick, winner: Id<T>?) -> Bool {
+  identical(@queue, was.queue) and identical(@setbacks, was.setbacks) and every id: Id<T> {
+    @ticks.get(id)
+      == if winner == id {
+        some(tick)
+      } else if was.ticks.get(id) == tick {
+        none
+      } else {
+        was.ticks.get(id)
       }
   }
 }
 
-spec fn Sweep.is_at_contest(self) -> Bool {
-  not @holders.has(@tick) and not @waiting.is_empty() and @entrants_have_slack()
-}
-
-// Nobody whose slack has run out is left to compete for a free tick.
-spec fn Sweep.entrants_have_slack(self) -> Bool {
-  every contender in @waiting {
-    if contender.wanted == @tick or @is_tick_free() { @tick <= contender.last }
+// True if the winner could take the tick, or there's none and nobody could.
+spec fn Round.may_award(self, tick: Tick, winner: Id<T>?) -> Bool {
+  if winner is some(id) {
+    @contest(tick).bid(id) is not none
+  } else {
+    every id: Id<T> { @contest(tick).bid(id) is none }
   }
 }
 
-spec fn is_taken<T: Owned>(holders: Map<Tick, Id<T>>, first: Int, last: Int) -> Bool {
-  every tick: Tick {
-    if first <= tick <= last { holders.has(tick) }
+// True if this is what a visit to the tick makes of `was`.
+spec fn Sweep.is_visit_of(self, was: Sweep<T>, tick: Tick) -> Bool {
+  @is_award_of(was, tick)
+    and was.round().may_award(tick, @holders.get(tick))
+    and @can_note_from(tick + 1)
+    and @files_everyone()
+    and @notes_what_differs(was.round(), tick + 1)
+    and every change in was.changes.items() { change.tick == tick or @changes.items().has(change) }
+}
+
+// The last tick that a command's slack reaches.
+spec fn Round.last(self, id: Id<T>) -> Int? {
+  (try @wanted(id)) - (try delay_of(@setbacks, id)) + (try @queue.get(id)?.slack)
+}
+
+spec fn Contender.is_sound(self, round: Round<T>) -> Bool {
+  round.wanted(@id) == @wanted
+    and round.last(@id) is some(last)
+    and @last == min(last, Int.max_value())
+}
+
+spec fn Round.is_in_tie_order(self, contenders: [Contender<T>]) -> Bool {
+  every j in 0..contenders.size {
+    every i in 0..j { @is_ahead(contenders[i], contenders[j]) }
   }
 }
 
-// No command has been forgotten, and none has let a tick go by that it could have had.
-spec fn Sweep.misses_nothing(self) -> Bool {
-  @skips_only_taken_ticks() and every id: Id<T> { @accounts_for(id) and @lists_as_follower(id) }
+spec fn Round.is_ahead(self, a: Contender<T>, b: Contender<T>) -> Bool {
+  a.wanted < b.wanted or (a.wanted == b.wanted and @queue.is_older(a.id, b.id))
 }
 
-spec fn Sweep.skips_only_taken_ticks(self) -> Bool {
-  is_heap(@upcoming.items(), is_ahead)
-    and (every contender in @upcoming.items() { is_taken(@holders, contender.wanted, @tick - 1) })
-    and every contender in @waiting { is_taken(@holders, contender.wanted, @tick - 1) }
+// True if the command wanted an earlier tick, and could still take this one.
+spec fn Round.is_waiting(self, id: Id<T>, tick: Int) -> Bool {
+  @wanted(id) is some(wanted)
+    and @last(id) is some(last)
+    and wanted < tick <= min(min(last, Int.max_value()), @time(id))
 }
 
-spec fn Sweep.accounts_for(self, id: Id<T>) -> Bool { @entries(id) > 0 or @is_settled(id) }
-
-// True if the command has a tick, or wants none so far, or has no free one left.
-spec fn Sweep.is_settled(self, id: Id<T>) -> Bool {
-  command = @queue.commands.get(id) else return true
-  tagged = tagged_tick(@queue, @ticks, id) else return true
-  delay = @delay(id) else return true
-  @ticks.has(id) or is_taken(@holders, tagged + delay, tagged + command.slack)
+spec fn Round.is_quiet_at(self, tick: Int) -> Bool {
+  every id: Id<T> { not @is_waiting(id, tick) }
 }
 
-spec fn Sweep.lists_as_follower(self, id: Id<T>) -> Bool {
-  some(:after(anchor, _)) = @queue.commands.get(id)?.tag else return true
-  @followers.get(anchor) is some(followers) and any follower in followers { follower.0 == id }
+spec fn Round.is_waited_by(self, tick: Int, waiting: [Contender<T>]) -> Bool {
+  @is_left_waiting(tick, none, waiting)
 }
 
-spec fn Sweep.is_finished(self) -> Bool {
-  every id: Id<T> { @is_settled(id) }
+// True if the list has all who are waiting at this tick, apart from its winner.
+spec fn Round.is_left_waiting(self, tick: Int, winner: Id<T>?, waiting: [Contender<T>]) -> Bool {
+  @is_in_tie_order(waiting)
+    and (every contender in waiting {
+      contender.is_sound(self)
+        and contender.wanted < tick <= @time(contender.id)
+        and winner != contender.id
+    })
+    and every id: Id<T> {
+      if @is_waiting(id, tick) and winner != id {
+        any contender in waiting { contender.id == id }
+      }
+    }
+}
+
+// True if the list has just those who are tagged for this tick and could take it.
+spec fn Round.is_tagged_by(self, tick: Tick, tagged: [Contender<T>]) -> Bool {
+  @is_in_tie_order(tagged)
+    and (every contender in tagged {
+      contender.wanted == tick and @contest(tick).bid(contender.id) == tick
+    })
+    and every id: Id<T> {
+      if @contest(tick).bid(id) == tick {
+        any contender in tagged { contender.id == id }
+      }
+    }
 }

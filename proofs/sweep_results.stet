@@ -2,6 +2,54 @@
 
 part of cmdqueue
 
+spec fn Sweep.delay(self, id: Id<T>) -> Int? { delay_of(SpecMap.of(@setbacks), id) }
+
+// The tick that a command is tagged for, before any delay, once its anchor has been placed.
+spec fn tagged_tick<T: Owned>(queue: Queue<T>, ticks: Map<Id<T>, Tick>, id: Id<T>) -> Int? {
+  match try queue.commands.get(id)?.tag {
+    :at(tick) => tick
+    :after(anchor, offset) => (try ticks.get(anchor)) + offset
+  }
+}
+
+spec fn is_taken<T: Owned>(holders: Map<Tick, Id<T>>, first: Int, last: Int) -> Bool {
+  every tick: Tick {
+    if first <= tick <= last { holders.has(tick) }
+  }
+}
+
+spec fn Sweep.is_sound(self) -> Bool {
+  @maps_agree() and @placements_are_sound() and @queue.allows(SpecMap.of(@setbacks))
+}
+
+spec fn Sweep.placements_are_sound(self) -> Bool {
+  every id, tick in @ticks {
+    @queue.commands.get(id) is some(command)
+      and next_link(@queue.commands, id) != id
+      and tagged_tick(@queue, @ticks, id) is some(tagged)
+      and @delay(id) is some(delay)
+      and @queue.horizon <= tagged + delay <= tick <= tagged + command.slack
+      and is_taken(@holders, tagged + delay, tick - 1)
+  }
+}
+
+// True if the command has a tick, or wants none, or has no free one left.
+spec fn Sweep.is_settled(self, id: Id<T>) -> Bool {
+  command = @queue.commands.get(id) else return true
+  tagged = tagged_tick(@queue, @ticks, id) else return true
+  delay = @delay(id) else return true
+  @ticks.has(id) or is_taken(@holders, tagged + delay, tagged + command.slack)
+}
+
+spec fn Sweep.is_finished(self) -> Bool {
+  every id: Id<T> { @is_settled(id) }
+}
+
+proof fn resting_sweep_is_finished<T: Owned>(sweep: Sweep<T>) {
+  require sweep.is_at_rest()
+  claim sweep.is_sound() and sweep.is_finished()
+}
+
 spec fn Sweep.is_listed_by(self, list: [Placed<T>]) -> Bool {
   (every j in 0..list.size {
     every i in 0..j { list[i].tick < list[j].tick }
