@@ -21,11 +21,23 @@ pub data SetBack<T: Owned> {
 // The head of each broken activity, with its failed commands in the order of inserts.
 type Broken<T: Owned> = Map<Id<T>, List<Id<T>>>
 
+// Cuts `failed` down to those that did fail in this round, and puts them in the order of inserts.
+fn Sweep.list_failures(edit self) {
+  proved require @is_at_rest()
+  claim never panics
+  claim @is_at_rest() and @round().lists_failures(@failed)
+
+  var failed = @failed.filter(id => @has_failed(id))
+  @queue.put_in_order(edit failed)
+  @failed = failed
+}
+
 // Returns the placed commands that a round's verdict turns on: the anchor of each failed command,
 // the holder of the tick that it lost, and all that those hang off. Each comes after its anchor, so
 // one pass over them does for chains of any length.
 fn Sweep.involved(self) -> List<Id<T>> {
   proved require @can_be_judged() and @round().lists_failures(@failed)
+  claim never panics
   claim @involves_enough(result)
 
   var found = Set<Id<T>>()
@@ -82,6 +94,7 @@ fn Sweep.broken(self, involved: [Id<T>]) -> Broken<T> {
   proved require @can_be_judged()
     and @round().lists_failures(@failed)
     and @involves_enough(involved)
+  claim never panics
   claim @round().is_summed_up_by(result)
   claim every head, _ in result { involved.has(head) }
 
@@ -134,10 +147,12 @@ fn Sweep.set_back_heads<T: Owned + Copy>(edit self, earlier: ProofOnly<Rounds<T>
   proved require counts_the_delays(@delays, earlier.list, SpecMap.of(@setbacks))
 
   spec round = (old self).round()
+  claim never panics
   claim round.leads_to(earlier.list, SpecMap.of(@setbacks)) and @is_ready_after(round)
   claim counts_the_delays(@delays, earlier.list + [round], SpecMap.of(@setbacks))
 
   due = @due_setbacks(earlier)
+  proof due_setbacks_are_allowed(self, earlier.list, due)
   for done, setback in due {
     invariant @is_ready_after(round)
     invariant every each in due[..done] { identical(@setbacks.get(each.id), some(each)) }
@@ -159,8 +174,7 @@ fn Sweep.set_back_heads<T: Owned + Copy>(edit self, earlier: ProofOnly<Rounds<T>
 
 // Has a setback count from the next round on.
 fn Sweep.apply<T: Owned + Copy>(edit self, setback: SetBack<T>, before: ProofOnly<Round<T>>) {
-  proved require @is_ready_after(before)
-    and @queue.allows(SpecMap.of(@setbacks).with_entry(setback.id, setback))
+  proved require @is_ready_after(before) and @queue.allows_entry(setback)
   claim @is_ready_after(before)
   claim every id: Id<T> {
     identical(
@@ -169,15 +183,19 @@ fn Sweep.apply<T: Owned + Copy>(edit self, setback: SetBack<T>, before: ProofOnl
     )
   }
 
+  spec was = self
   @note(setback.id)
   @setbacks[setback.id] = setback
   @note(setback.id)
+  prove @has_noted_changes_since(was)
+  proof noted_changes_keep_it_ready(was, self, before)
 }
 
 // Returns the new entry in the report of each head that this round sets back.
 fn Sweep.due_setbacks<T: Owned + Copy>(self, earlier: ProofOnly<Rounds<T>>) -> List<SetBack<T>> {
   proved require @can_be_judged() and @round().lists_failures(@failed) and not @failed.is_empty()
   proved require counts_the_delays(@delays, earlier.list, SpecMap.of(@setbacks))
+  claim never panics
   claim @round().calls_for(earlier.list, result)
 
   involved = @involved()
@@ -201,6 +219,7 @@ fn Sweep.due_setbacks<T: Owned + Copy>(self, earlier: ProofOnly<Rounds<T>>) -> L
 fn Sweep.heads_to_set_back(self, broken: Broken<T>, involved: [Id<T>]) -> List<Id<T>> {
   proved require @can_be_judged() and @round().is_summed_up_by(broken) and not broken.is_empty()
   proved require @involves_enough(involved) and every head, _ in broken { involved.has(head) }
+  claim never panics
   claim not result.is_empty() and every head in result { broken.has(head) }
   claim every id: Id<T> { result.has(id) == @round().sets_back(id) }
   claim result.all_distinct(id => id)

@@ -136,6 +136,7 @@ pub fn Queue.resolve<T: Owned + Copy, E>(
     decreases @setbacks_left(earlier.list, SpecMap.of(sweep.setbacks))
 
     sweep.run(proof_only(before), outranks)
+    sweep.list_failures()
     proof resting_sweep_is_finished(sweep)
     proof finished_sweep_can_be_judged(sweep)
     if sweep.failed.is_empty() {
@@ -171,6 +172,7 @@ pub fn Queue.resolve<T: Owned + Copy, E>(
 
 fn Sweep.listed_setbacks<T: Owned + Copy>(self) -> List<SetBack<T>> {
   proved require @queue.allows(SpecMap.of(@setbacks))
+  claim never panics
   claim @has_setbacks_of(result) and @queue.lists_in_order(result)
 
   var report = @setbacks.values()
@@ -180,6 +182,7 @@ fn Sweep.listed_setbacks<T: Owned + Copy>(self) -> List<SetBack<T>> {
 
 fn Sweep.placed<T: Owned + Copy>(self) -> List<Placed<T>> {
   proved require @is_sound()
+  claim never panics
   claim @is_listed_by(result)
 
   var placed = List<Placed<T>>()
@@ -187,12 +190,15 @@ fn Sweep.placed<T: Owned + Copy>(self) -> List<Placed<T>> {
     placed.push(Placed { id, payload: @queue.command(id).payload, tick })
   }
 
+  prove @is_listed_in_any_order_by(placed)
   placed.sort_by(each => each.tick)
+  prove @is_listed_in_any_order_by(placed)
   placed
 }
 
 fn Sweep.bumped<T: Owned + Copy>(self) -> List<Bumped<T>> {
   proved require @is_sound() and @is_finished()
+  claim never panics
   claim @is_reported_by(result)
   claim @queue.is_in_order(result)
 

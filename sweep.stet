@@ -35,7 +35,31 @@ type Sweep<T: Owned> {
   failed: List<Id<T>> = [],
 }
 
+// How far a round has got.
+type Cursor<T: Owned> {
+  // The first tick that it hasn't reached, or none at the end of the clock.
+  tick: Tick?,
+  // Those that lost an earlier tick, in the order that settles a tie. One whose slack has run out
+  // stays until the next free tick, so that a tick which isn't free costs nothing for them.
+  waiting: List<Contender<T>> = [],
+  // If nobody is waiting, and nobody was at this tick in the last round, it can skip to a change.
+  is_quiet: Bool = true,
+}
+
+type Visit<T: Owned> {
+  tick: Tick,
+  // All who may want the tick, and those who are tagged for it and could take it.
+  ids: List<Id<T>>,
+  tagged: List<Contender<T>>,
+}
+
+// Those who are waiting only compete for a tick that nobody is tagged for.
+fn Visit.entrants(self, cursor: Cursor<T>) -> [Contender<T>] {
+  if @tagged.is_empty() { cursor.waiting } else { @tagged }
+}
+
 fn Sweep.new(queue: Queue<T>) -> Sweep<T> {
+  claim never panics
   claim identical(result.queue, queue) and result.setbacks.is_empty() and result.delays.is_empty()
   claim result.is_ready_after(Round.of_nothing())
 
@@ -98,7 +122,8 @@ fn Sweep.run<T: Owned, E>(
   outranks: readonly fn(T, T, Tick) -> Bool fails E,
 ) fails E {
   proved require @is_ready_after(before)
-  claim if succeeds { @is_at_rest() and @round().lists_failures(@failed) }
+  claim @has_inputs_of(old self)
+  claim if succeeds { @is_at_rest() }
   claim if succeeds { asked_only_about_rivals(@round(), Int.max_value()) }
   claim if succeeds {
     every answers: Answers<T> {
@@ -106,52 +131,102 @@ fn Sweep.run<T: Owned, E>(
     }
   }
 
-  // Those that lost an earlier tick, in the order that settles a tie. One whose slack has run out
-  // stays until the next free tick, so that a tick which isn't free costs nothing for them.
-  var waiting = List<Contender<T>>()
-  var tick = @queue.horizon, is_quiet = true
-  spec var end = @queue.horizon
-  proof ready_is_at_the_horizon(self, before)
-  loop {
-    invariant end == tick and @has_reached(end, before) and @round().is_waited_by(end, waiting)
-    invariant if is_quiet { waiting.is_empty() and before.is_quiet_at(end) }
-    invariant asked_only_about_rivals(@round(), end - 1)
+  var cursor = Cursor<T> { tick: @queue.horizon }
+  proof ready_is_at_the_horizon(self, cursor, before)
+  while @begin_visit(edit cursor, before) is some(visit) {
+    invariant @is_at(cursor, before) and @has_inputs_of(old self)
+    invariant asked_only_about_rivals(@round(), cursor.end() - 1)
     invariant every answers: Answers<T> {
       if were_given(answers) and before.is_decided_by(answers) {
-        @round().is_decided_before(end, answers)
+        @round().is_decided_before(cursor.end(), answers)
       }
     }
 
-    decreases Int.max_value() - tick
+    decreases Int.max_value() + 1 - cursor.end()
 
-    if is_quiet {
-      next = @next_visit(tick)
-      spec skipped = end
-      spec end = if next is some(start) { start } else { Int.max_value() + 1 }
-      proof quiet_ticks_stand(self, before, skipped, end)
-      tick = next else break
-    }
+    spec round = @round()
+    spec tick = visit.tick
+    winner = @winner(visit.tick, visit.entrants(cursor), outranks)
+    @end_visit(visit, winner, edit cursor, before)
+    proof rivals_stay_rivals(round, @round(), tick)
+  }
+}
 
-    spec found = self
-    was_taken = @holders.has(tick)
-    @visit(tick, edit waiting, outranks)
-    proof visit_reaches_further(found, self, before, tick)
-    spec end = tick + 1
-
-    // If nobody is waiting now, or was here in the last round, later ticks don't depend on these.
-    is_quiet = waiting.is_empty() and not was_taken
-    tick = tick.checked_add(1) else break
+// Moves on to the next tick that needs a visit, and finds who competes for it. Returns none if the
+// round is over.
+fn Sweep.begin_visit(edit self, edit cursor: Cursor<T>, before: ProofOnly<Round<T>>) -> Visit<T>? {
+  proved require @is_at(cursor, before)
+  claim never panics
+  claim identical(self, Sweep { ..old self, changes: @changes, losers: @losers })
+  claim if result is some(visit) {
+    visit.tick >= (old cursor).end()
+      and @is_visiting(visit, cursor, before)
+      and @contest(visit.tick).is_lineup(ids_of(visit.entrants(cursor)))
+  } else {
+    @is_at_rest()
   }
 
-  proof last_tick_ends_the_round(self, before)
-  var failed = @failed.filter(id => @has_failed(id))
-  @queue.put_in_order(edit failed)
-  @failed = failed
+  claim every answers: Answers<T> {
+    if before.is_decided_by(answers) and @round().is_decided_before((old cursor).end(), answers) {
+      if result is some(visit) {
+        @round().is_decided_before(visit.tick, answers)
+      } else {
+        @round().is_decided_by(answers)
+      }
+    }
+  }
+
+  tick = @next_tick(cursor, before) else return none
+  spec found = self
+  ids = @reopen(tick)
+  proof reopening_begins_a_visit(found, self, before, tick)
+  tagged = @tagged_for(tick, ids)
+  if tagged.is_empty() {
+    cursor.waiting.retain(contender => contender.last >= tick)
+    proof the_waiting_are_the_lineup(@round(), tick, cursor.waiting)
+  } else {
+    proof the_tagged_are_the_lineup(@round(), tick, tagged)
+  }
+
+  Visit { tick, ids, tagged }
+}
+
+// Returns the next tick whose contest may differ from the last round's.
+fn Sweep.next_tick(self, cursor: Cursor<T>, before: ProofOnly<Round<T>>) -> Tick? {
+  proved require @is_at(cursor, before)
+  claim if result is some(tick) {
+    tick >= cursor.end()
+      and @has_reached(tick, before)
+      and @round().is_waited_by(tick, cursor.waiting)
+  } else {
+    @is_at_rest()
+  }
+
+  claim every answers: Answers<T> {
+    if before.is_decided_by(answers) and @round().is_decided_before(cursor.end(), answers) {
+      if result is some(tick) {
+        @round().is_decided_before(tick, answers)
+      } else {
+        @round().is_decided_by(answers)
+      }
+    }
+  }
+
+  tick = try cursor.tick
+  if not cursor.is_quiet { return tick }
+  next = @start_of_next_change(tick)
+  proof quiet_ticks_stand(
+    self,
+    before,
+    tick,
+    if next is some(start) { start } else { Int.max_value() + 1 },
+  )
+  next
 }
 
 // Returns the tick of the next change, or the start of the taken ticks that lead up to it, since
 // those who lost one of them may compete for it.
-fn Sweep.next_visit(self, earliest: Tick) -> Tick? {
+fn Sweep.start_of_next_change(self, earliest: Tick) -> Tick? {
   proved require @keeps_changes_from(earliest)
   claim if result is some(start) {
     start >= earliest
@@ -171,48 +246,130 @@ fn Sweep.next_visit(self, earliest: Tick) -> Tick? {
   start
 }
 
-// Holds the contest for one tick, and adds its losers to those who are waiting.
-fn Sweep.visit<T: Owned, E>(
+// Gives the tick to the entrant at this position, if any, and has its losers wait for a later one.
+fn Sweep.end_visit(
   edit self,
-  tick: Tick,
-  edit waiting: List<Contender<T>>,
-  outranks: readonly fn(T, T, Tick) -> Bool fails E,
-) fails E {
-  proved require @is_sound_before(tick) and @round().is_waited_by(tick, waiting)
-  claim if succeeds {
-    @is_visit_of(old self, tick) and @round().is_waited_by(tick + 1, waiting)
+  take visit: Visit<T>,
+  position: Size?,
+  edit cursor: Cursor<T>,
+  before: ProofOnly<Round<T>>,
+) {
+  proved require @is_visiting(visit, cursor, before)
+  proved require @contest(visit.tick).is_lineup(ids_of(visit.entrants(cursor)))
+  proved require if position is some(at) {
+    at < visit.entrants(cursor).size
+  } else {
+    visit.entrants(cursor).is_empty()
   }
 
-  claim if succeeds and @holders.get(tick) is some(id) {
-    every answers: Answers<T> {
-      if were_given(answers) { (old self).contest(tick).is_won_by(id, answers) }
+  claim never panics
+  claim @has_inputs_of(old self) and @is_at(cursor, before) and cursor.end() == (old visit).tick + 1
+  claim agree_before((old self).round(), @round(), (old visit).tick)
+  claim every answers: Answers<T> {
+    if (old self).round().is_decided_before((old visit).tick, answers)
+        and (if position is some(at) {
+          (old self).contest((old visit).tick)
+            .is_won_by((old visit).entrants(old cursor)[at].id, answers)
+        }) {
+      @round().is_decided_before(cursor.end(), answers)
     }
   }
 
-  claim every ask<T>(challenger, holder, asked, _) returned _ {
-    asked == tick and (old self).contest(tick).are_rivals(challenger, holder)
+  spec was = self
+  tick = visit.tick
+  was_taken = @holders.has(tick)
+  winner = @take_winner(visit, position, edit cursor)
+  @award(tick, winner)
+  spec awarded = self
+  proof award_keeps_the_files(was, awarded, tick, visit.ids)
+  losers = @record_losers(tick, take visit.ids)
+  proof steps_make_a_visit(was, awarded, self, tick)
+  proof visit_reaches_further(was, self, before, tick)
+  proof visit_keeps_the_wins(was.round(), @round(), tick, winner)
+  proof losers_join_the_waiting(was.round(), @round(), tick, winner, cursor.waiting, losers)
+  cursor.waiting.extend(losers)
+  cursor.is_quiet = cursor.waiting.is_empty() and not was_taken
+  cursor.tick = tick.checked_add(1)
+}
+
+// Returns the entrant at this position, who is no longer waiting.
+fn Sweep.take_winner(self, visit: Visit<T>, position: Size?, edit cursor: Cursor<T>) -> Id<T>? {
+  proved require @round().is_waited_by(visit.tick, cursor.waiting)
+    and @round().is_tagged_by(visit.tick, visit.tagged)
+  proved require @contest(visit.tick).is_lineup(ids_of(visit.entrants(cursor)))
+  proved require if position is some(at) {
+    at < visit.entrants(cursor).size
+  } else {
+    visit.entrants(cursor).is_empty()
   }
 
-  spec start = self
+  claim if position is some(at) {
+    result == visit.entrants(old cursor)[at].id
+  } else {
+    result is none
+  }
+
+  claim @round().may_award(visit.tick, result)
+    and @round().is_left_waiting(visit.tick, result, cursor.waiting)
+
+  at = try position
+  prove @contest(visit.tick).is_entrant(ids_of(visit.entrants(cursor))[at])
+  if visit.tagged.is_empty() { cursor.waiting.remove(at).id } else { visit.tagged[at].id }
+}
+
+// Returns all who may want this tick: those who did at its last visit, and those that have changed.
+fn Sweep.reopen(edit self, tick: Tick) -> List<Id<T>> {
+  proved require @is_sound_before(tick) and @files_everyone()
+  claim identical(self, Sweep { ..old self, changes: @changes, losers: @losers })
+  claim never panics
+  claim @can_note_from(tick) and @keeps_changes_after(tick, old self)
+  claim @files_everyone_but(tick, result) and @queue.is_oldest_first(result)
+  claim every id: Id<T> { @round().wanted(id) != tick or result.has(id) }
+
   var ids = @losers.swap_remove(tick) else []
   if @holders.get(tick) is some(holder) { ids.push(holder) }
   @call_up(tick, edit ids)
+  ids
+}
 
-  // One at an offset of 0 can't have its anchor's tick, but waits for a later one like any loser.
+// Returns those of these commands that are tagged for this tick and could take it. One at an offset
+// of 0 can't have its anchor's tick.
+fn Sweep.tagged_for(self, tick: Tick, ids: [Id<T>]) -> List<Contender<T>> {
+  proved require @queue.has_all(ids) and @queue.is_oldest_first(ids)
+  proved require every id: Id<T> { @round().wanted(id) != tick or ids.has(id) }
+  proved require @round().is_possible_before(tick) and @queue.allows(SpecMap.of(@setbacks))
+  claim never panics
+  claim @round().is_tagged_by(tick, result)
+
   var tagged = @contenders_for(tick, ids)
-  tagged.retain(contender => not @is_anchored_at(contender.id, tick))
-  spec waited = waiting
-  winner = @winner(tick, tagged, edit waiting, outranks)
-  spec judged = self
-  @award(tick, winner)
-  spec awarded = self
-  ids.retain(id => id != winner)
-  @call_up(tick, edit ids)
-  if not ids.is_empty() {
-    losers = @contenders_for(tick, ids)
-    if not losers.is_empty() { @losers[tick] = losers.map(loser => loser.id) }
-    waiting.extend(losers)
+  prove every id: Id<T> {
+    (@contest(tick).bid(id) == tick)
+      == (@round().wanted(id) == tick and not @is_anchored_at(id, tick))
   }
+
+  tagged.retain(contender => not @is_anchored_at(contender.id, tick))
+  tagged
+}
+
+// Returns those that want this tick and haven't been given it, and keeps them for its next visit.
+// They're among `ids`, unless they hang off its new holder at an offset of 0.
+fn Sweep.record_losers(edit self, tick: Tick, take ids: List<Id<T>>) -> List<Contender<T>> {
+  proved require @keeps_changes_from(tick) and @files_everyone_but(tick, ids)
+  claim identical(self, Sweep { ..old self, changes: @changes, losers: @losers })
+  claim never panics
+  claim @keeps_changes_after(tick, old self) and @files_everyone()
+  claim @round().is_lost_by(tick, @holders.get(tick), result)
+
+  var others = ids
+  @call_up(tick, edit others)
+  holder = copy @holders.get(tick)
+  others.retain(id => id != holder)
+  losers = @contenders_for(tick, others)
+  if losers.is_empty() { return losers }
+  kept = losers.map(loser => loser.id)
+  prove every loser in losers { kept.has(loser.id) }
+  @losers[tick] = kept
+  losers
 }
 
 // Adds the commands that have changes at this tick to `ids`, and puts them all in order.
@@ -241,6 +398,7 @@ fn Sweep.call_up(edit self, tick: Tick, edit ids: List<Id<T>>) {
 // Puts commands in the order of their inserts, with each just once.
 fn Queue.put_in_order(self, edit ids: List<Id<T>>) {
   proved require @has_all(ids)
+  claim never panics
   claim @is_oldest_first(ids) and every id: Id<T> { ids.has(id) == (old ids).has(id) }
 
   ids.sort_by(id => @command(id).sequence)
@@ -316,55 +474,22 @@ fn Sweep.is_anchored_at(self, id: Id<T>, tick: Tick) -> Bool {
   @queue.anchor_of(id) is some(anchor) and @ticks.get(anchor) == tick
 }
 
-// Returns who gets this tick: one of those that are tagged for it, or if it's free, one of those
-// that are waiting, who then leaves `waiting`.
-fn Sweep.winner<T: Owned, E>(
-  self,
-  tick: Tick,
-  tagged: [Contender<T>],
-  edit waiting: List<Contender<T>>,
-  outranks: readonly fn(T, T, Tick) -> Bool fails E,
-) -> Id<T>? fails E {
-  proved require @round().is_waited_by(tick, waiting) and @round().is_tagged_by(tick, tagged)
-  claim if succeeds {
-    @round().may_award(tick, result) and @round().is_left_waiting(tick, result, waiting)
-  }
-
-  claim if succeeds and result is some(id) {
-    every answers: Answers<T> {
-      if were_given(answers) { @contest(tick).is_won_by(id, answers) }
-    }
-  }
-
-  claim every ask<T>(challenger, holder, asked, _) returned _ {
-    asked == tick and @contest(tick).are_rivals(challenger, holder)
-  }
-
-  if not tagged.is_empty() {
-    proof the_tagged_are_the_lineup(@round(), tick, tagged)
-    return tagged[@best(tick, tagged, outranks)].id
-  }
-
-  waiting.retain(contender => contender.last >= tick)
-  proof the_waiting_are_the_lineup(@round(), tick, waiting)
-  if waiting.is_empty() { return none }
-  waiting.remove(@best(tick, waiting, outranks)).id
-}
-
 // Has each entrant in turn challenge the best so far, and returns the position of the one that's
-// left.
-fn Sweep.best<T: Owned, E>(
+// left, if there are any.
+fn Sweep.winner<T: Owned, E>(
   self,
   tick: Tick,
   entrants: [Contender<T>],
   outranks: readonly fn(T, T, Tick) -> Bool fails E,
-) -> Size fails E {
-  require not entrants.is_empty()
+) -> Size? fails E {
   proved require @contest(tick).is_lineup(ids_of(entrants))
-  claim if succeeds { result < entrants.size }
   claim if succeeds {
+    if result is some(at) { at < entrants.size } else { entrants.is_empty() }
+  }
+
+  claim if succeeds and result is some(at) {
     every answers: Answers<T> {
-      if were_given(answers) { @contest(tick).is_won_by(entrants[result].id, answers) }
+      if were_given(answers) { @contest(tick).is_won_by(entrants[at].id, answers) }
     }
   }
 
@@ -376,6 +501,7 @@ fn Sweep.best<T: Owned, E>(
     asked == tick and @contest(tick).are_rivals(challenger, holder)
   }
 
+  if entrants.is_empty() { return none }
   spec lineup = ids_of(entrants)
   var holder = 0
   for challenger in 1..entrants.size {
@@ -414,6 +540,8 @@ fn Sweep.payload_of(self, contender: Contender<T>) -> read T {
 fn Sweep.award(edit self, tick: Tick, winner: Id<T>?) {
   proved require @can_note_from(tick) and @maps_agree_before(tick)
   proved require if winner is some(id) { @queue.commands.has(id) and @round().time(id) >= tick }
+  claim @has_inputs_of(old self)
+  claim never panics
   claim @can_note_from(tick) and @has_noted_changes_since(old self) and @is_award_of(old self, tick)
   claim @holders.get(tick) == winner
 
@@ -421,7 +549,6 @@ fn Sweep.award(edit self, tick: Tick, winner: Id<T>?) {
   if winner == holder { return }
 
   // The last round's holder may already have an earlier tick in this one.
-  spec start = self
   if holder is some(id) and @ticks.get(id) == tick { @place(id, none, proof_only(tick)) }
   if winner is some(id) {
     @holders[tick] = id

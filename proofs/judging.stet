@@ -4,6 +4,7 @@ part of cmdqueue
 
 // All that judging needs of a finished sweep.
 spec fn Sweep.can_be_judged(self) -> Bool {
+  opaque
   @maps_agree()
     and @anchors_come_first()
     and @queue.allows(SpecMap.of(@setbacks))
@@ -124,6 +125,25 @@ spec fn Round.calls_for(self, earlier: [Round<T>], due: [SetBack<T>]) -> Bool {
     and every setback in due {
       @makes(setback.id, times_set_back(earlier, setback.id), setback)
     }
+}
+
+spec fn Queue.allows_entry(self, setback: SetBack<T>) -> Bool {
+  @allows(SpecMap<Id<T>, SetBack<T>>().with_entry(setback.id, setback))
+}
+
+proof fn due_setbacks_are_allowed<T: Owned>(
+  sweep: Sweep<T>,
+  earlier: [Round<T>],
+  due: [SetBack<T>],
+) {
+  require sweep.can_be_judged() and sweep.round().calls_for(earlier, due)
+  claim every setback in due { sweep.queue.allows_entry(setback) }
+
+  prove every head: Id<T> {
+    if sweep.round().is_broken(head) {
+      sweep.ticks.has(head) and not sweep.queue.is_essential(head)
+    }
+  }
 }
 
 // How many more times heads could be set back, which shows that the rounds end.

@@ -72,16 +72,17 @@ spec fn agree_before<T: Owned>(a: Round<T>, b: Round<T>, last: Tick) -> Bool {
     and every id, tick in b.ticks { tick >= last or a.ticks.get(id) == tick }
 }
 
-proof fn same_past_same_winner<T: Owned>(
+proof fn same_bids_same_winner<T: Owned>(
   a: Contest<T>,
   b: Contest<T>,
   winner: Id<T>,
   answers: Answers<T>,
 ) {
-  require a.has_same_past(b)
+  require identical(a.queue, b.queue) and a.tick == b.tick
+  require every id: Id<T> { a.bid(id) == b.bid(id) }
   claim if a.is_won_by(winner, answers) { b.is_won_by(winner, answers) }
 
-  only_the_past_matters(a, b)
+  prove every id: Id<T> { a.is_entrant(id) == b.is_entrant(id) }
 }
 
 proof fn wins_stand<T: Owned>(before: Round<T>, after: Round<T>, last: Tick) {
@@ -96,7 +97,8 @@ proof fn wins_stand<T: Owned>(before: Round<T>, after: Round<T>, last: Tick) {
     }
   } by {
     if tick <= last {
-      same_past_same_winner(before.contest(tick), after.contest(tick), id, answers)
+      only_the_past_matters(before.contest(tick), after.contest(tick))
+      same_bids_same_winner(before.contest(tick), after.contest(tick), id, answers)
     }
   }
 }

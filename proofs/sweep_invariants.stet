@@ -17,30 +17,75 @@ spec fn Round.of_nothing() -> Round<T> {
   }
 }
 
+spec fn Sweep.has_inputs_of(self, was: Sweep<T>) -> Bool {
+  identical(@queue, was.queue)
+    and identical(@followers, was.followers)
+    and identical(@setbacks, was.setbacks)
+    and identical(@delays, was.delays)
+}
+
 // True if a round is over.
 spec fn Sweep.is_at_rest(self) -> Bool {
-  @is_sound_before(Int.max_value() + 1) and @round().is_possible()
+  opaque
+  @is_sound_before(Int.max_value() + 1) and @files_everyone() and @round().is_possible()
 }
 
 // True if a round can start, and `before` is the last one.
 spec fn Sweep.is_ready_after(self, before: Round<T>) -> Bool {
+  opaque
   @can_note_from(@queue.horizon)
     and @queue.allows(SpecMap.of(@setbacks))
     and @maps_agree()
     and @files_everyone()
     and before.is_possible()
+    and before.is_quiet_at(@queue.horizon)
     and (every id: Id<T> { @ticks.get(id) == before.ticks.get(id) })
     and @notes_what_differs(before, @queue.horizon)
 }
 
-// True if the ticks before `end` have been given out, and the rest are as `before` left them.
+spec fn Cursor.end(self) -> Int {
+  if @tick is some(tick) { tick } else { Int.max_value() + 1 }
+}
+
+// True between two visits.
+spec fn Sweep.is_at(self, cursor: Cursor<T>, before: Round<T>) -> Bool {
+  opaque
+  @has_reached(cursor.end(), before)
+    and @round().is_waited_by(cursor.end(), cursor.waiting)
+    and if cursor.is_quiet {
+      cursor.waiting.is_empty() and before.is_quiet_at(cursor.end())
+    }
+}
+
+// True while a visit waits for the lookup's answers.
+spec fn Sweep.is_visiting(self, visit: Visit<T>, cursor: Cursor<T>, before: Round<T>) -> Bool {
+  opaque
+  @has_reopened(visit.tick, before)
+    and @files_everyone_but(visit.tick, visit.ids)
+    and @round().is_waited_by(visit.tick, cursor.waiting)
+    and @round().is_tagged_by(visit.tick, visit.tagged)
+}
+
 spec fn Sweep.has_reached(self, end: Int, before: Round<T>) -> Bool {
   @is_sound_before(end)
-    and before.is_possible()
+    and @files_everyone()
+    and @is_unvisited_from(end, before)
+    and @notes_what_differs(before, end)
+}
+
+spec fn Sweep.has_reopened(self, tick: Tick, before: Round<T>) -> Bool {
+  @is_sound_before(tick)
+    and @is_unvisited_from(tick, before)
+    and @notes_what_differs(before, tick + 1)
+}
+
+// True if the ticks from `end` on are as `before` left them.
+spec fn Sweep.is_unvisited_from(self, end: Int, before: Round<T>) -> Bool {
+  opaque
+  before.is_possible()
     and @round().follows_from(end, before)
     and (every tick, id in @holders { tick < end or before.ticks.get(id) == tick })
-    and (every id, tick in before.ticks { tick < end or @holders.get(tick) == id })
-    and @notes_what_differs(before, end)
+    and every id, tick in before.ticks { tick < end or @holders.get(tick) == id }
 }
 
 spec fn Round.follows_from(self, end: Int, before: Round<T>) -> Bool {
@@ -51,10 +96,10 @@ spec fn Round.follows_from(self, end: Int, before: Round<T>) -> Bool {
 }
 
 spec fn Sweep.is_sound_before(self, end: Int) -> Bool {
+  opaque
   @can_note_from(end)
     and @queue.allows(SpecMap.of(@setbacks))
     and @maps_agree_before(end)
-    and @files_everyone()
     and @round().is_possible_before(end)
 }
 
@@ -68,6 +113,7 @@ spec fn Round.is_possible_before(self, end: Int) -> Bool {
 }
 
 spec fn Round.is_decided_before(self, end: Int, answers: Answers<T>) -> Bool {
+  opaque
   every id, tick in @ticks { tick >= end or @contest(tick).is_won_by(id, answers) }
 }
 
@@ -84,6 +130,7 @@ spec fn Sweep.maps_agree_before(self, end: Int) -> Bool {
 
 // All that's needed to note changes at `end` or later.
 spec fn Sweep.can_note_from(self, end: Int) -> Bool {
+  opaque
   end >= @queue.horizon
     and @round().keeps_the_horizon()
     and @queue.has_followers(@followers)
@@ -120,6 +167,13 @@ spec fn Sweep.keeps_changes_from(self, end: Int) -> Bool {
     and every change in @changes.items() { change.tick >= end and @queue.commands.has(change.id) }
 }
 
+// True if the changes at this tick are gone, and the later ones that `was` had aren't.
+spec fn Sweep.keeps_changes_after(self, tick: Tick, was: Sweep<T>) -> Bool {
+  opaque
+  @keeps_changes_from(tick + 1)
+    and every change in was.changes.items() { change.tick == tick or @changes.items().has(change) }
+}
+
 // True if there's a change for the command at this tick, or the clock has no such tick.
 spec fn Sweep.has_noted(self, id: Id<T>, wanted: Int?) -> Bool {
   tick = wanted else return true
@@ -129,13 +183,29 @@ spec fn Sweep.has_noted(self, id: Id<T>, wanted: Int?) -> Bool {
 
 // A visit to the tick that a command wants would find it.
 spec fn Sweep.files_everyone(self) -> Bool {
+  opaque
   (every _, ids in @losers { @queue.has_all(ids) }) and every id: Id<T> {
     if @round().wanted(id) is some(tick) and tick <= Int.max_value() {
-      @has_noted(id, tick)
-        or @holders.get(tick) == id
-        or (@losers.get(tick) is some(ids) and ids.has(id))
+      @has_noted(id, tick) or @is_filed_under(id, tick)
     }
   }
+}
+
+// The same, while this tick is being visited and `ids` has what was filed under it.
+spec fn Sweep.files_everyone_but(self, visited: Tick, ids: [Id<T>]) -> Bool {
+  opaque
+  @queue.has_all(ids)
+    and (every _, losers in @losers { @queue.has_all(losers) })
+    and every id: Id<T> {
+      if @round().wanted(id) is some(tick) and tick <= Int.max_value() {
+        @has_noted(id, tick)
+          or if tick == visited { ids.has(id) } else { @is_filed_under(id, tick) }
+      }
+    }
+}
+
+spec fn Sweep.is_filed_under(self, id: Id<T>, tick: Tick) -> Bool {
+  @holders.get(tick) == id or (@losers.get(tick) is some(ids) and ids.has(id))
 }
 
 // True if the command could take the same ticks in both rounds.
@@ -147,6 +217,7 @@ spec fn Round.tags_alike(self, other: Round<T>, id: Id<T>) -> Bool {
 
 // Where a tag has changed since `before`, the old tick and the new one are each noted or passed.
 spec fn Sweep.notes_what_differs(self, before: Round<T>, end: Int) -> Bool {
+  opaque
   every id: Id<T> {
     @round().tags_alike(before, id)
       or (@covers(id, before.wanted(id), end) and @covers(id, @round().wanted(id), end))
@@ -159,6 +230,7 @@ spec fn Sweep.covers(self, id: Id<T>, wanted: Int?, end: Int) -> Bool {
 
 // True if no change has been dropped since `was`, and each new one has been noted.
 spec fn Sweep.has_noted_changes_since(self, was: Sweep<T>) -> Bool {
+  opaque
   (every change in was.changes.items() { @changes.items().has(change) }) and every id: Id<T> {
     @round().tags_alike(was.round(), id)
       or (@has_noted(id, was.round().wanted(id)) and @has_noted(id, @round().wanted(id)))
@@ -167,12 +239,14 @@ spec fn Sweep.has_noted_changes_since(self, was: Sweep<T>) -> Bool {
 
 // True if the timeline is that of `was`, but for who has this tick.
 spec fn Sweep.is_award_of(self, was: Sweep<T>, tick: Tick) -> Bool {
+  opaque
   (every other: Tick {
     other == tick or @holders.get(other) == was.holders.get(other)
   }) and @round().is_award_of(was.round(), tick, @holders.get(tick))
 }
 
 spec fn Round.is_award_of(self, was: Round<T>, tick: Tick, winner: Id<T>?) -> Bool {
+  opaque
   identical(@queue, was.queue) and identical(@setbacks, was.setbacks) and every id: Id<T> {
     @ticks.get(id)
       == if winner == id {
@@ -187,6 +261,7 @@ spec fn Round.is_award_of(self, was: Round<T>, tick: Tick, winner: Id<T>?) -> Bo
 
 // True if the winner could take the tick, or there's none and nobody could.
 spec fn Round.may_award(self, tick: Tick, winner: Id<T>?) -> Bool {
+  opaque
   if winner is some(id) {
     @contest(tick).bid(id) is not none
   } else {
@@ -196,12 +271,13 @@ spec fn Round.may_award(self, tick: Tick, winner: Id<T>?) -> Bool {
 
 // True if this is what a visit to the tick makes of `was`.
 spec fn Sweep.is_visit_of(self, was: Sweep<T>, tick: Tick) -> Bool {
+  opaque
   @is_award_of(was, tick)
     and was.round().may_award(tick, @holders.get(tick))
     and @can_note_from(tick + 1)
     and @files_everyone()
     and @notes_what_differs(was.round(), tick + 1)
-    and every change in was.changes.items() { change.tick == tick or @changes.items().has(change) }
+    and @keeps_changes_after(tick, was)
 }
 
 // The last tick that a command's slack reaches.
@@ -233,6 +309,7 @@ spec fn Round.is_waiting(self, id: Id<T>, tick: Int) -> Bool {
 }
 
 spec fn Round.is_quiet_at(self, tick: Int) -> Bool {
+  opaque
   every id: Id<T> { not @is_waiting(id, tick) }
 }
 
@@ -242,6 +319,7 @@ spec fn Round.is_waited_by(self, tick: Int, waiting: [Contender<T>]) -> Bool {
 
 // True if the list has all who are waiting at this tick, apart from its winner.
 spec fn Round.is_left_waiting(self, tick: Int, winner: Id<T>?, waiting: [Contender<T>]) -> Bool {
+  opaque
   @is_in_tie_order(waiting)
     and (every contender in waiting {
       contender.is_sound(self)
@@ -257,6 +335,7 @@ spec fn Round.is_left_waiting(self, tick: Int, winner: Id<T>?, waiting: [Contend
 
 // True if the list has just those who are tagged for this tick and could take it.
 spec fn Round.is_tagged_by(self, tick: Tick, tagged: [Contender<T>]) -> Bool {
+  opaque
   @is_in_tie_order(tagged)
     and (every contender in tagged {
       contender.wanted == tick and @contest(tick).bid(contender.id) == tick
@@ -264,6 +343,20 @@ spec fn Round.is_tagged_by(self, tick: Tick, tagged: [Contender<T>]) -> Bool {
     and every id: Id<T> {
       if @contest(tick).bid(id) == tick {
         any contender in tagged { contender.id == id }
+      }
+    }
+}
+
+// True if the list has just those who want this tick, apart from its winner.
+spec fn Round.is_lost_by(self, tick: Tick, winner: Id<T>?, losers: [Contender<T>]) -> Bool {
+  opaque
+  @is_in_tie_order(losers)
+    and (every loser in losers {
+      loser.is_sound(self) and loser.wanted == tick and winner != loser.id
+    })
+    and every id: Id<T> {
+      if @wanted(id) == tick and winner != id {
+        any loser in losers { loser.id == id }
       }
     }
 }

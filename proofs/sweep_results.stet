@@ -19,6 +19,7 @@ spec fn is_taken<T: Owned>(holders: Map<Tick, Id<T>>, first: Int, last: Int) -> 
 }
 
 spec fn Sweep.is_sound(self) -> Bool {
+  opaque
   @maps_agree() and @placements_are_sound() and @queue.allows(SpecMap.of(@setbacks))
 }
 
@@ -42,6 +43,7 @@ spec fn Sweep.is_settled(self, id: Id<T>) -> Bool {
 }
 
 spec fn Sweep.is_finished(self) -> Bool {
+  opaque
   every id: Id<T> { @is_settled(id) }
 }
 
@@ -53,8 +55,11 @@ proof fn resting_sweep_is_finished<T: Owned>(sweep: Sweep<T>) {
 spec fn Sweep.is_listed_by(self, list: [Placed<T>]) -> Bool {
   (every j in 0..list.size {
     every i in 0..j { list[i].tick < list[j].tick }
-  })
-    and (every id: Id<T> { list.count(placed => placed.id == id) == Int(@ticks.has(id)) })
+  }) and @is_listed_in_any_order_by(list)
+}
+
+spec fn Sweep.is_listed_in_any_order_by(self, list: [Placed<T>]) -> Bool {
+  (every id: Id<T> { list.count(placed => placed.id == id) == Int(@ticks.has(id)) })
     and (every tick, id in @holders {
       any placed in list { placed.id == id and placed.tick == tick }
     })
