@@ -23,9 +23,10 @@ type Broken<T: Owned> = Map<Id<T>, List<Id<T>>>
 
 // Cuts `failed` down to those that did fail in this round, and puts them in the order of inserts.
 fn Sweep.list_failures(edit self) {
-  proved require @is_at_rest()
+  proved require @queue.are_essential(@failed)
+  proved require every id: Id<T> { not @round().has_failed(id) or @failed.has(id) }
   claim never panics
-  claim @is_at_rest() and @round().lists_failures(@failed)
+  claim identical(self, Sweep { ..old self, failed: @failed }) and @round().lists_failures(@failed)
 
   var failed = @failed.filter(id => @has_failed(id))
   @queue.put_in_order(edit failed)
@@ -80,7 +81,11 @@ fn Sweep.add_chain(self, start: Id<T>, edit found: Set<Id<T>>) {
 }
 
 // Returns who has the tick that a command counts as tagged for.
-fn Sweep.lost_to(self, id: Id<T>) -> Id<T>? { @holders.get(try @wanted(id)) }
+fn Sweep.lost_to(self, id: Id<T>) -> Id<T>? {
+  proved require @queue.commands.has(id)
+
+  @holders.get(try @wanted(id))
+}
 
 fn Sweep.tick_of(self, id: Id<T>) -> Tick { @ticks.get(id) else panic("the command is placed") }
 
@@ -172,7 +177,8 @@ fn Sweep.set_back_heads<T: Owned + Copy>(edit self, earlier: ProofOnly<Rounds<T>
   }
 }
 
-// Has a setback count from the next round on.
+// Records a setback, and has the next round visit the tick that the head leaves and the one it
+// wants.
 fn Sweep.apply<T: Owned + Copy>(edit self, setback: SetBack<T>, before: ProofOnly<Round<T>>) {
   proved require @is_ready_after(before) and @queue.allows_entry(setback)
   claim @is_ready_after(before)
@@ -187,6 +193,7 @@ fn Sweep.apply<T: Owned + Copy>(edit self, setback: SetBack<T>, before: ProofOnl
   @note(setback.id)
   @setbacks[setback.id] = setback
   @note(setback.id)
+  prove every id: Id<T> { id == setback.id or @round().tags_alike(was.round(), id) }
   prove @has_noted_changes_since(was)
   proof noted_changes_keep_it_ready(was, self, before)
 }

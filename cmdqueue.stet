@@ -3,7 +3,7 @@
 
 pub module
 
-part resolve, activities, sweep, contest, rounds
+part resolve, activities, sweep, changes, contest, rounds
 part proofs/chains, proofs/sweep_invariants, proofs/sweep_contests, proofs/sweep_progress
 part proofs/sweep_results, proofs/judging
 

@@ -136,7 +136,9 @@ pub fn Queue.resolve<T: Owned + Copy, E>(
     decreases @setbacks_left(earlier.list, SpecMap.of(sweep.setbacks))
 
     sweep.run(proof_only(before), outranks)
+    spec swept = sweep
     sweep.list_failures()
+    proof listing_failures_keeps_the_rest(swept, sweep)
     proof resting_sweep_is_finished(sweep)
     proof finished_sweep_can_be_judged(sweep)
     if sweep.failed.is_empty() {
@@ -226,6 +228,8 @@ fn Sweep.bumped<T: Owned + Copy>(self) -> List<Bumped<T>> {
 
 // Explains why the finished sweep didn't place this command, which has this tag.
 fn Sweep.reason_for(self, id: Id<T>, tag: Tag<T>) -> Reason<T> {
+  proved require @queue.commands.has(id)
+
   if @setbacks.get(id)?.is_withdrawn == true { return :withdrawn }
   if tag is :after(anchor, _) {
     if not @queue.commands.has(anchor) { return :anchor_deleted }

@@ -41,6 +41,17 @@ spec fn Round.lists_failures(self, ids: [Id<T>]) -> Bool {
   @queue.is_oldest_first(ids) and every id: Id<T> { ids.has(id) == @has_failed(id) }
 }
 
+proof fn listing_failures_keeps_the_rest<T: Owned>(was: Sweep<T>, sweep: Sweep<T>) {
+  require was.is_at_rest() and identical(sweep, Sweep { ..was, failed: sweep.failed })
+  require sweep.round().lists_failures(sweep.failed)
+  claim sweep.is_at_rest()
+
+  // These steps spare a long search.
+  prove identical(sweep.round(), was.round())
+  prove sweep.files_everyone()
+  prove sweep.can_note_from(Int.max_value() + 1)
+}
+
 spec fn Sweep.has_whole_chains(self, ids: Set<Id<T>>) -> Bool {
   every id in ids {
     @ticks.has(id) and if @queue.anchor_of(id) is some(anchor) { ids.has(anchor) }
