@@ -469,3 +469,49 @@ test "a queue whose horizon keeps slipping resolves as the model does" {
     both.expect_same_timelines(u64(rng.below(Int.max_value())))
   }
 }
+
+fn Both.add(edit self, row: Row) -> Int {
+  tag: Tag<Int> = if row.anchor is some(anchor) {
+    :after(@ids[anchor], row.time)
+  } else {
+    :at(row.time)
+  }
+
+  @ids.push(@queue.insert(@rows.size, tag, row.slack, row.is_essential))
+  @rows.push(row)
+  @rows.size - 1
+}
+
+// The queues above fill one short stretch of ticks, so each round visits most of it. Here there are
+// gaps to skip, followers in a later pass than their heads, and slack for all 50 delays.
+test "a queue of crowded passes resolves as the model does" {
+  var rng = random.new(each(0..60)), both = Both {}
+  for _ in 0..8 {
+    anchor = if rng.below(4) == 0 and not both.rows.is_empty() {
+      some(rng.below(both.rows.size))
+    } else {
+      none
+    }
+
+    head = both.add(Row {
+      anchor,
+      time: first_horizon + 20 * rng.below(3),
+      slack: if rng.below(8) == 0 { 70 } else { rng.below(8) },
+      is_essential: false,
+    })
+
+    for _ in 0..3 {
+      _ = both.add(Row {
+        anchor: head,
+        time: 20 * rng.below(2) + rng.below(5),
+        slack: rng.below(4) / 3,
+        is_essential: rng.below(4) > 0,
+      })
+    }
+  }
+
+  seed = u64(rng.below(Int.max_value()))
+  expect both.queue.resolve((a, b, tick) => erratic(seed, a, b, tick))
+    == both.model_timeline((a, b, tick) => erratic(seed, a, b, tick))
+  both.expect_only_fair_questions(seed)
+}
