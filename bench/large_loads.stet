@@ -104,25 +104,30 @@ type Trouble =
   | no_fit
   // They break each other in pairs, so each round sets back just one.
   | a_rival
+  // The same, and each then needs 50 delays.
+  | a_rival_and_burns
 
 // A month's load has 36,000 commands and 4,500 activities, of which 400 are set back.
 fn month(trouble: Trouble) {
   var queue = Queue<Int>.new(-100)
-  rivals = if trouble is :a_rival { 400 } else { 0 }
+  rivals = if trouble is :a_rival | :a_rival_and_burns { 400 } else { 0 }
   for number in 0..4_500 - rivals {
     start = number * 600
     on = queue.insert(5, :at(start), slack: 100)
     shoot = queue.insert(4, :after(on, 100), is_essential: true)
     off = queue.insert(6, :after(on, 200), is_essential: true)
-    _ = queue.insert(5, :after(on, 300), slack: 5)
+    if trouble is not :a_rival_and_burns { _ = queue.insert(5, :after(on, 300), slack: 5) }
     if number >= 4_000 or number % 10 != 0 { continue }
     match trouble {
       :a_burn => _ = queue.insert(9, :at(start + 200))
       :no_fit => queue.move(off, :after(shoot, 0))
-      :a_rival => {
+      :a_rival | :a_rival_and_burns => {
         rival = queue.insert(5, :at(start + 10), slack: 100)
         _ = queue.insert(5, :after(rival, 90), is_essential: true)
         _ = queue.insert(5, :after(rival, 190), is_essential: true)
+        if trouble is :a_rival_and_burns {
+          for late in 1..50 { _ = queue.insert(9, :at(start + 200 + late)) }
+        }
       }
     }
   }
@@ -135,7 +140,26 @@ fn month(trouble: Trouble) {
   check(withdrawn == if trouble is :no_fit { 400 } else { 0 }, "a delay mends what it can")
 }
 
-// The numbers that the ticket's months are drawn from.
+// Each of 4,500 activities hangs off the one before, or has an absolute tag for the same tick. 400
+// of them meet a burn that takes 30 delays to pass.
+fn chained_month(is_chained: Bool) {
+  var queue = Queue<Int>.new(0), tick = 0
+  var last = queue.insert(5, :at(tick))
+  for number in 0..4_500 {
+    tick += 570
+    last = queue.insert(5, if is_chained { :after(last, 570) } else { :at(tick) }, slack: 60)
+    _ = queue.insert(5, :after(last, 90), is_essential: true)
+    if number >= 4_400 or number % 11 != 0 { continue }
+    for late in 0..30 { _ = queue.insert(9, :at(tick + 90 + late)) }
+    tick += 30
+  }
+
+  for ping in 0..36_000 - queue.ids().size { _ = queue.insert(0, :at(ping * 137), slack: 5) }
+  timeline = resolve(if is_chained { "a chained month" } else { "the same, unchained" }, queue)
+  check(timeline.set_back.map(setback => setback.delay) == List.filled(400, 30), "each is 30 late")
+}
+
+// The numbers that the crowded months are drawn from.
 type Draws { x: Size = 1 }
 
 fn Draws.below(edit self, limit: Size) -> Size {
@@ -170,11 +194,11 @@ fn crowded_month(do_days_overlap: Bool) {
   check(
     (timeline.placed.size, timeline.placed.sum(placed => placed.tick))
       == if do_days_overlap { (35_805, 46_080_224_671) } else { (35_745, 45_997_361_671) },
-    "the ticket's commands are placed",
+    "the right commands are placed",
   )
   check(timeline.bumped.size == 255 and timeline.set_back.size == 352, "352 are set back")
   check(timeline.set_back.count(setback => setback.is_withdrawn) == 38, "38 are withdrawn")
-  check(timeline.set_back.sum(setback => setback.delay) == 13_264, "the delays are the ticket's")
+  check(timeline.set_back.sum(setback => setback.delay) == 13_264, "the delays add up")
   check(elapsed < 10s, "a real month takes seconds")
 }
 
@@ -200,6 +224,8 @@ fn main() {
   long_wait(500_000)
   late_followers(500_000)
   for trouble in Trouble.all { month(trouble) }
+  chained_month(is_chained: true)
+  chained_month(is_chained: false)
   crowded_month(do_days_overlap: false)
   crowded_month(do_days_overlap: true)
   deep_activities(500_000, is_nested: false)
