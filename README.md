@@ -67,10 +67,18 @@ Use an id only with the queue that gave it out, or with a copy made since. Anywh
 an unrelated command, and nothing warns you. So if you undo by going back to an earlier copy, forget
 the ids that you were given after that copy was made.
 
+**A queue can't be saved, and one that you rebuild is another queue,** even if it has the same
+commands. An id can be saved, but after a restart it may name another command, so that deleting
+"heater" deletes "burn". In place of ids, put a key of your own in each payload. Save the horizon
+and the commands, in the order of `ids()`, and name each anchor by its key. To rebuild, insert them
+in that order, which settles ties, and map each key to its new id. If a command's anchor comes later
+in the order, insert it unmarked with an absolute tag, and move and mark it afterwards.
+
 ## How a clash is settled
 
 `outranks(challenger, holder, tick)` says whether the challenger ranks strictly higher at that tick.
-It can read but not change anything, and if it fails, then so does `resolve`.
+It can read but not change anything, and if it fails, then so does `resolve`. Don't rely on how
+often it's asked, or in what order.
 
 1. Of the commands that are tagged for a tick, the highest ranked gets it. But one at an offset of 0
    always loses to its anchor, so it needs slack.
@@ -127,15 +135,17 @@ Of every timeline, whatever the lookup answers, even if it contradicts itself:
   of its slack is taken, and it's bumped as `:withdrawn` exactly when `set_back` says so.
 - Heads are set back just as "How an activity runs whole" says, and the delays and causes that are
   reported are true. So a head is only set back if a command of its activity failed in some round,
-  and with nothing marked none is.
+  and with nothing marked none is. Each delay takes its tag past the tick where it was placed, and
+  it's only withdrawn at the end of its slack or of the clock, or after 50 delays.
 - The lookup is only asked about two different commands that compete for the tick in some round, by
   rules 1 and 2 of "How a clash is settled".
 - `resolve` ends and doesn't panic, as long as the same is true of the lookup. It fails exactly when
   the lookup does, and then asks nothing more.
 
 If the lookup gives the same answer whenever it's asked the same question:
-- Its answers decide each tick, in every round. Those who compete for it line up in the order of
-  rule 3, each in turn challenges the best so far, and the one that's left gets the tick.
+- Its answers decide each tick, in every round, even a tick that the round didn't ask about again.
+  Those who compete for it line up in the order of rule 3, each in turn challenges the best so far,
+  and the one that's left gets the tick.
 - So if it compares ranks, even ones that change from tick to tick, rules 1 to 3 hold: of those who
   compete for a tick, the highest ranked gets it, and a tie goes by rule 3.
 - Two queues that hold the same commands and marks, inserted in the same order, give the same
@@ -195,15 +205,23 @@ contested among all the losers who are waiting for one, so n commands on one tic
 them all, take n²/2 lookups. That's 0.3 s for 10,000, and 30 s for 100,000. Waiting through ticks
 that aren't free costs nothing.
 
-With nothing marked there's one round. Otherwise each round resolves the whole queue again, which
-takes about 10 ms for a month of 36,000 commands and 4,500 activities. If 400 of those are set back:
+With nothing marked there's one round. Otherwise a later round only revisits the ticks that its
+setbacks can reach, along with any unbroken run of taken ticks that those are in, and judges each
+activity that's still broken. For a month of 36,000 commands, with up to 4,500 activities, of which
+about 400 are set back:
 
-| Why they're set back | Rounds | Time |
-|-|-:|-:|
-| One delay mends each | 2 | 0.02 s |
-| None can ever fit | 52 | 0.6 s |
-| Each and a rival break each other, so they go one at a time | 401 | 4 s |
-| The same, and each then needs 50 delays (a contrived load, timed by hand) | 20,001 | 140 s |
+| Why they're set back | Time |
+|-|-:|
+| One delay mends each | 0.02 s |
+| None can ever fit | 0.1 s |
+| Each and a rival break each other, so they go one at a time | 0.1 s |
+| Each day, 13 are tagged for the start of one pass, whether or not others run into the next day | 0.5 s |
+| Each and a rival break each other, and each then needs 50 delays | 3 s |
+| Each activity hangs off the one before, and 400 need 30 delays each | 3 s |
+| The same, and no head ever shifts (a contrived load, timed by hand) | 40 s |
+
+**A long chain of activities can be slow,** as in that last row, since each delay moves all the
+activities after it. Absolute tags avoid that: with one on each head, the month takes 0.1 s.
 
 An advance reads each command once, which takes under 1 ms for a month and 10 ms for a million.
 

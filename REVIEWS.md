@@ -1,5 +1,8 @@
 # Reviews
 
+Each review describes the commit that it names. Since then, bug 1 has been fixed, the rule behind
+case 7 has changed, and the owner has settled the other cases as built.
+
 ## 2027-01-07, at 77ca243: no bug found
 
 What I tried, through programs that import the package:
