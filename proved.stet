@@ -81,6 +81,19 @@ fn resolve_asking_ranks(queue: Queue<Int>) -> Timeline<Int> {
     answer == (Ranks.of(challenger, tick) > Ranks.of(holder, tick))
   }
 
+  claim every answers: Answers<Int> {
+    if were_given(answers) { gives_ticks_to_winners(queue, result, answers) }
+  }
+
+  resolve_with_ranks(queue)
+}
+
+// This one only needs the claims of `resolve`, and is much quicker apart from its loops.
+fn resolve_with_ranks(queue: Queue<Int>) -> Timeline<Int> {
+  claim every answers: Answers<Int> {
+    if were_given(answers) { gives_ticks_to_winners(queue, result, answers) }
+  }
+
   queue.resolve((challenger, holder, tick) => ranks_higher(challenger, holder, tick))
 }
 

@@ -6,6 +6,18 @@ part of proved
 const int_min = Int.min_value()
 const int_max = Int.max_value()
 
+spec fn gives_ticks_to_winners(
+  queue: Queue<Int>,
+  timeline: Timeline<Int>,
+  answers: Answers<Int>,
+) -> Bool {
+  opaque
+  every placed in timeline.placed {
+    queue.get(placed.id)?.payload == placed.payload
+      and timeline.contest(queue, placed.tick).is_won_by(placed.id, answers)
+  }
+}
+
 proof fn ranks_are_kept(queue: Queue<Int>, timeline: Timeline<Int>, answers: Answers<Int>) {
   require every a: Int {
     every b: Int {
@@ -13,11 +25,7 @@ proof fn ranks_are_kept(queue: Queue<Int>, timeline: Timeline<Int>, answers: Ans
     }
   }
 
-  require every placed in timeline.placed {
-    queue.get(placed.id)?.payload == placed.payload
-      and timeline.contest(queue, placed.tick).is_won_by(placed.id, answers)
-  }
-
+  require gives_ticks_to_winners(queue, timeline, answers)
   claim respects_ranks(queue, timeline)
 
   prove every placed in timeline.placed {
