@@ -172,7 +172,11 @@ fn Sweep.set_back_heads<T: Owned + Copy>(edit self, earlier: ProofOnly<Rounds<T>
       each.is_withdrawn or @delays.get(each.id) == times_set_back(earlier.list, each.id) + 1
     }
 
-    if not setback.is_withdrawn { @delays[setback.id] = (@delays.get(setback.id) else 0) + 1 }
+    if not setback.is_withdrawn {
+      times = @delays.get(setback.id) else 0
+      @delays[setback.id] = times.checked_add(1) else panic("a head's delays are limited")
+    }
+
     @apply(setback, proof_only(round))
   }
 }
@@ -329,14 +333,14 @@ fn Sweep.set_back<T: Owned + Copy>(self, head: Id<T>, times: Int, failed: Id<T>)
 
   command = @queue.command(head)
   placed = @tick_of(head)
-  wanted = @wanted(head) else panic("a command that's placed has a tag")
+  contender = @contender(head) else panic("a command that's placed has a tag")
+  is_withdrawn = placed == contender.last or times >= max_delays
   delay = @setbacks.get(head)?.delay else 0
-  lateness = delay + (placed - wanted)
-  is_withdrawn = lateness == command.slack or placed == Int.max_value() or times >= max_delays
+  longer = Ticks.of(i128(placed) + 1 - contender.wanted + delay)
   SetBack {
     id: head,
     payload: command.payload,
-    delay: if is_withdrawn { delay } else { lateness + 1 },
+    delay: if is_withdrawn { delay } else { longer else panic("a delay is within the slack") },
     is_withdrawn,
     failed,
     reason: @reason_for(failed, @queue.command(failed).tag),

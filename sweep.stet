@@ -265,6 +265,7 @@ fn Sweep.take_winner(self, visit: Visit<T>, position: Size?, edit cursor: Cursor
     and @round().is_left_waiting(visit.tick, result, cursor.waiting)
 
   at = try position
+  if at >= visit.entrants(cursor).size { panic("the winner is one of the entrants") }
   prove @contest(visit.tick).is_entrant(ids_of(visit.entrants(cursor))[at])
   if visit.tagged.is_empty() { cursor.waiting.remove(at).id } else { visit.tagged[at].id }
 }

@@ -4,7 +4,6 @@ part of cmdqueue
 
 // All that judging needs of a finished sweep.
 spec fn Sweep.can_be_judged(self) -> Bool {
-  opaque
   @maps_agree()
     and @anchors_come_first()
     and @queue.allows(SpecMap.of(@setbacks))

@@ -16,9 +16,17 @@ proof fn the_waiting_are_the_lineup<T: Owned>(
   tick: Tick,
   waiting: [Contender<T>],
 ) {
+  require is_on_the_clock(tick)
   require round.is_waited_by(tick, waiting) and round.contest(tick).is_free()
   require every contender in waiting { contender.last >= tick }
   claim round.contest(tick).is_lineup(ids_of(waiting))
+
+  prove every id: Id<T> {
+    (round.contest(tick).bid(id) is not none) == round.is_waiting(id, tick)
+  }
+
+  prove every contender in waiting { round.contest(tick).bid(contender.id) == contender.wanted }
+  prove every contender in waiting { ids_of(waiting).has(contender.id) }
 }
 
 proof fn entrants_are_rivals<T: Owned>(contest: Contest<T>, a: Id<T>, b: Id<T>) {

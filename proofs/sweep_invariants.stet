@@ -8,6 +8,9 @@ spec fn Sweep.round(self) -> Round<T> {
 
 spec fn Sweep.contest(self, tick: Tick) -> Contest<T> { @round().contest(tick) }
 
+// A lemma's Tick can be any size, unless it requires this.
+spec fn is_on_the_clock(tick: Int) -> Bool { Int.min_value() <= tick <= Int.max_value() }
+
 // What the first round starts from. Nothing was queued, so each tag is a change.
 spec fn Round.of_nothing() -> Round<T> {
   Round {
@@ -169,7 +172,6 @@ spec fn Sweep.keeps_changes_from(self, end: Int) -> Bool {
 
 // True if the changes at this tick are gone, and the later ones that `was` had aren't.
 spec fn Sweep.keeps_changes_after(self, tick: Tick, was: Sweep<T>) -> Bool {
-  opaque
   @keeps_changes_from(tick + 1)
     and every change in was.changes.items() { change.tick == tick or @changes.items().has(change) }
 }
@@ -183,7 +185,6 @@ spec fn Sweep.has_noted(self, id: Id<T>, wanted: Int?) -> Bool {
 
 // A visit to the tick that a command wants would find it.
 spec fn Sweep.files_everyone(self) -> Bool {
-  opaque
   (every _, ids in @losers { @queue.has_all(ids) }) and every id: Id<T> {
     if @round().wanted(id) is some(tick) and tick <= Int.max_value() {
       @has_noted(id, tick) or @is_filed_under(id, tick)
@@ -193,7 +194,6 @@ spec fn Sweep.files_everyone(self) -> Bool {
 
 // The same, while this tick is being visited and `ids` has what was filed under it.
 spec fn Sweep.files_everyone_but(self, visited: Tick, ids: [Id<T>]) -> Bool {
-  opaque
   @queue.has_all(ids)
     and (every _, losers in @losers { @queue.has_all(losers) })
     and every id: Id<T> {
@@ -246,7 +246,6 @@ spec fn Sweep.is_award_of(self, was: Sweep<T>, tick: Tick) -> Bool {
 }
 
 spec fn Round.is_award_of(self, was: Round<T>, tick: Tick, winner: Id<T>?) -> Bool {
-  opaque
   identical(@queue, was.queue) and identical(@setbacks, was.setbacks) and every id: Id<T> {
     @ticks.get(id)
       == if winner == id {
@@ -261,7 +260,6 @@ spec fn Round.is_award_of(self, was: Round<T>, tick: Tick, winner: Id<T>?) -> Bo
 
 // True if the winner could take the tick, or there's none and nobody could.
 spec fn Round.may_award(self, tick: Tick, winner: Id<T>?) -> Bool {
-  opaque
   if winner is some(id) {
     @contest(tick).bid(id) is not none
   } else {
@@ -309,7 +307,6 @@ spec fn Round.is_waiting(self, id: Id<T>, tick: Int) -> Bool {
 }
 
 spec fn Round.is_quiet_at(self, tick: Int) -> Bool {
-  opaque
   every id: Id<T> { not @is_waiting(id, tick) }
 }
 
@@ -319,7 +316,6 @@ spec fn Round.is_waited_by(self, tick: Int, waiting: [Contender<T>]) -> Bool {
 
 // True if the list has all who are waiting at this tick, apart from its winner.
 spec fn Round.is_left_waiting(self, tick: Int, winner: Id<T>?, waiting: [Contender<T>]) -> Bool {
-  opaque
   @is_in_tie_order(waiting)
     and (every contender in waiting {
       contender.is_sound(self)
@@ -335,7 +331,6 @@ spec fn Round.is_left_waiting(self, tick: Int, winner: Id<T>?, waiting: [Contend
 
 // True if the list has just those who are tagged for this tick and could take it.
 spec fn Round.is_tagged_by(self, tick: Tick, tagged: [Contender<T>]) -> Bool {
-  opaque
   @is_in_tie_order(tagged)
     and (every contender in tagged {
       contender.wanted == tick and @contest(tick).bid(contender.id) == tick
@@ -349,7 +344,6 @@ spec fn Round.is_tagged_by(self, tick: Tick, tagged: [Contender<T>]) -> Bool {
 
 // True if the list has just those who want this tick, apart from its winner.
 spec fn Round.is_lost_by(self, tick: Tick, winner: Id<T>?, losers: [Contender<T>]) -> Bool {
-  opaque
   @is_in_tie_order(losers)
     and (every loser in losers {
       loser.is_sound(self) and loser.wanted == tick and winner != loser.id

@@ -32,7 +32,9 @@ proof fn quiet_ticks_stand<T: Owned>(sweep: Sweep<T>, before: Round<T>, end: Int
   require sweep.has_reached(end, before)
     and sweep.round().is_quiet_at(end)
     and before.is_quiet_at(end)
-  require end <= next <= Int.max_value() + 1 and sweep.keeps_changes_from(next)
+  require is_on_the_clock(end)
+    and end <= next <= Int.max_value() + 1
+    and sweep.keeps_changes_from(next)
   require next == end or next > Int.max_value() or not sweep.holders.has(next - 1)
 
   spec round = sweep.round()
@@ -103,6 +105,7 @@ proof fn same_bids_same_wins<T: Owned>(round: Round<T>, before: Round<T>, end: I
 
 // Whoever was waiting would have taken an empty tick.
 proof fn empty_tick_leaves_quiet<T: Owned>(round: Round<T>, tick: Tick) {
+  require is_on_the_clock(tick)
   require round.is_possible_before(tick + 1) and not round.contest(tick).is_awarded()
   claim round.is_quiet_at(tick + 1)
 
@@ -140,6 +143,7 @@ proof fn losers_join_the_waiting<T: Owned>(
   waiting: [Contender<T>],
   losers: [Contender<T>],
 ) {
+  require is_on_the_clock(tick)
   require was.is_possible_before(tick)
     and was.may_award(tick, winner)
     and round.is_award_of(was, tick, winner)
@@ -152,6 +156,7 @@ proof fn losers_join_the_waiting<T: Owned>(
     }
   }
 
+  prove every id: Id<T> { was.time(id) < tick or winner == id or round.time(id) > tick }
   prove every loser in losers { round.time(loser.id) > tick }
   prove every contender in waiting {
     contender.is_sound(round) and round.time(contender.id) > tick
@@ -171,6 +176,7 @@ proof fn visit_reaches_further<T: Owned>(
   before: Round<T>,
   tick: Tick,
 ) {
+  require is_on_the_clock(tick)
   require was.has_reopened(tick, before) and sweep.is_visit_of(was, tick)
 
   spec winner = copy sweep.holders.get(tick)
@@ -186,6 +192,7 @@ proof fn visit_reaches_further<T: Owned>(
 }
 
 proof fn award_is_possible<T: Owned>(was: Round<T>, round: Round<T>, tick: Tick, winner: Id<T>?) {
+  require is_on_the_clock(tick)
   require was.is_possible_before(tick)
     and was.may_award(tick, winner)
     and round.is_award_of(was, tick, winner)
@@ -210,6 +217,7 @@ proof fn visit_keeps_the_wins<T: Owned>(
   tick: Tick,
   winner: Id<T>?,
 ) {
+  require is_on_the_clock(tick)
   require was.may_award(tick, winner) and round.is_award_of(was, tick, winner)
   claim agree_before(was, round, tick)
   claim every answers: Answers<T> {

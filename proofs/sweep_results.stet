@@ -19,7 +19,6 @@ spec fn is_taken<T: Owned>(holders: Map<Tick, Id<T>>, first: Int, last: Int) -> 
 }
 
 spec fn Sweep.is_sound(self) -> Bool {
-  opaque
   @maps_agree() and @placements_are_sound() and @queue.allows(SpecMap.of(@setbacks))
 }
 
@@ -43,7 +42,6 @@ spec fn Sweep.is_settled(self, id: Id<T>) -> Bool {
 }
 
 spec fn Sweep.is_finished(self) -> Bool {
-  opaque
   every id: Id<T> { @is_settled(id) }
 }
 
