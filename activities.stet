@@ -68,7 +68,6 @@ fn Sweep.add_chain(self, start: Id<T>, edit found: Set<Id<T>>) {
   var link = start
   while found.add(link) {
     invariant @ticks.has(link) and (found.has(start) or link == start)
-    invariant every id in old found { found.has(id) }
     invariant every id in found {
       @ticks.has(id)
         and if @queue.anchor_of(id) is some(anchor) { found.has(anchor) or anchor == link }

@@ -45,11 +45,7 @@ fn Sweep.start_of_next_change(self, earliest: Tick) -> Tick? {
   }
 
   var start = try @changes.peek()?.tick
-  while start > earliest and @holders.has(start - 1) {
-    invariant start >= earliest and @keeps_changes_from(start)
-
-    start -= 1
-  }
+  while start > earliest and @holders.has(start - 1) { start -= 1 }
 
   start
 }
@@ -65,7 +61,6 @@ fn Sweep.call_up(edit self, tick: Tick, edit ids: List<Id<T>>) {
 
   while @changes.peek() is some(next) and next.tick == tick {
     invariant @keeps_changes_from(tick) and @queue.has_all(ids)
-    invariant every id in old ids { ids.has(id) }
     invariant every change in (old @changes).items() {
       @changes.items().has(change) or (change.tick == tick and ids.has(change.id))
     }

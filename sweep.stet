@@ -108,6 +108,7 @@ fn Sweep.run<T: Owned, E>(
   var cursor = Cursor<T> { tick: @queue.horizon }
   proof ready_is_at_the_horizon(self, cursor, before)
   while @begin_visit(edit cursor, before) is some(visit) {
+    // Earlier ticks are given out, later ones are as `before` left them, and each change is noted.
     invariant @is_at(cursor, before) and @has_inputs_of(old self)
     invariant asked_only_about_rivals(@round(), cursor.end() - 1)
     invariant every answers: Answers<T> {
@@ -350,7 +351,6 @@ fn Sweep.contenders_for(self, tick: Tick, ids: [Id<T>]) -> List<Contender<T>> {
 
   var contenders = List<Contender<T>>()
   for done, id in ids {
-    invariant @round().is_in_tie_order(contenders)
     invariant every contender in contenders {
       contender.is_sound(@round()) and contender.wanted == tick and ids[..done].has(contender.id)
     }

@@ -45,10 +45,8 @@ proof fn listing_failures_keeps_the_rest<T: Owned>(was: Sweep<T>, sweep: Sweep<T
   require sweep.round().lists_failures(sweep.failed)
   claim sweep.is_at_rest()
 
-  // These steps spare a long search.
+  // This step spares a long search.
   prove identical(sweep.round(), was.round())
-  prove sweep.files_everyone()
-  prove sweep.can_note_from(Int.max_value() + 1)
 }
 
 spec fn Sweep.has_whole_chains(self, ids: Set<Id<T>>) -> Bool {

@@ -307,8 +307,6 @@ proof fn nth_rounds_are_twins(
       nth(xs, a, i).setbacks,
       nth(ys, b, i).setbacks,
     )
-    prove identical(xs[..i], xs[..i - 1] + [nth(xs, a, i - 1)])
-    prove identical(ys[..i], ys[..i - 1] + [nth(ys, b, i - 1)])
   }
 
   rounds_end_alike(twins, nth(xs, a, i), nth(ys, b, i), answers)

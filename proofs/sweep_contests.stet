@@ -20,13 +20,6 @@ proof fn the_waiting_are_the_lineup<T: Owned>(
   require round.is_waited_by(tick, waiting) and round.contest(tick).is_free()
   require every contender in waiting { contender.last >= tick }
   claim round.contest(tick).is_lineup(ids_of(waiting))
-
-  prove every id: Id<T> {
-    (round.contest(tick).bid(id) is not none) == round.is_waiting(id, tick)
-  }
-
-  prove every contender in waiting { round.contest(tick).bid(contender.id) == contender.wanted }
-  prove every contender in waiting { ids_of(waiting).has(contender.id) }
 }
 
 proof fn entrants_are_rivals<T: Owned>(contest: Contest<T>, a: Id<T>, b: Id<T>) {
@@ -105,7 +98,6 @@ proof fn wins_stand<T: Owned>(before: Round<T>, after: Round<T>, last: Tick) {
     }
   } by {
     if tick <= last {
-      only_the_past_matters(before.contest(tick), after.contest(tick))
       same_bids_same_winner(before.contest(tick), after.contest(tick), id, answers)
     }
   }

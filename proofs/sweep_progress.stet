@@ -108,8 +108,6 @@ proof fn empty_tick_leaves_quiet<T: Owned>(round: Round<T>, tick: Tick) {
   require is_on_the_clock(tick)
   require round.is_possible_before(tick + 1) and not round.contest(tick).is_awarded()
   claim round.is_quiet_at(tick + 1)
-
-  prove every id: Id<T> { round.contest(tick).bid(id) is none }
 }
 
 proof fn award_keeps_the_files<T: Owned>(was: Sweep<T>, sweep: Sweep<T>, tick: Tick, ids: [Id<T>]) {
@@ -150,13 +148,6 @@ proof fn losers_join_the_waiting<T: Owned>(
   require was.is_left_waiting(tick, winner, waiting) and round.is_lost_by(tick, winner, losers)
   claim round.is_waited_by(tick + 1, waiting + losers)
 
-  prove every id: Id<T> {
-    if (was.wanted(id) is some(a) and a < tick) or (round.wanted(id) is some(b) and b < tick) {
-      round.tags_alike(was, id)
-    }
-  }
-
-  prove every id: Id<T> { was.time(id) < tick or winner == id or round.time(id) > tick }
   prove every loser in losers { round.time(loser.id) > tick }
   prove every contender in waiting {
     contender.is_sound(round) and round.time(contender.id) > tick
