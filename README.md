@@ -110,7 +110,8 @@ It runs whole or not at all. An unmarked follower is optional, and may head its 
 
 **A setback is never undone within a resolve, even if its cause goes away.** So a head can be late
 or withdrawn where the final timeline has room for its activity. Nor does a delayed head try the
-ticks that it had shifted past, even where it outranks their holders. The next resolve starts afresh.
+ticks that it had shifted past, even where it outranks their holders. The next resolve starts
+afresh.
 
 `set_back` lists each head that was set back, in the order of inserts, with its total `delay` and
 whether it `is_withdrawn`. The delay is in ticks, so it may be more than 50, and a withdrawal adds
