@@ -45,7 +45,7 @@ edits. Build it with `stet build demo/main.stet -o tmp/demo`, and run `tmp/demo`
 |-|-|
 | `Queue<T>.new(horizon)` | Makes an empty queue for your payload type. |
 | `insert(payload, tag, slack = 0, is_essential = false)` | Adds a command and returns its id. A tag is `:at(tick)` or `:after(anchor, offset)`. |
-| `move(id, tag)` | Gives it a new tag. Everything that hangs off it follows. |
+| `move(id, tag)` | Gives it a new tag, and keeps its slack and its mark. Everything that hangs off it follows. |
 | `set_slack(id, slack)` | Changes how many ticks late it may run. |
 | `set_essential(id, is_essential)` | Marks a relative command as one that its anchor can't run without, or unmarks it. |
 | `delete(id)` | Removes it and returns its payload. What hangs off it is bumped until it's moved. |
@@ -83,7 +83,8 @@ often it's asked, or in what order.
 1. Of the commands that are tagged for a tick, the highest ranked gets it. But one at an offset of 0
    always loses to its anchor, so it needs slack.
 2. A loser shifts to the next free tick inside its slack. A tick is free if nobody is tagged for it.
-   If several losers could take it, the highest ranked does.
+   If several losers could take it, the highest ranked does. So a critical command that loses to a
+   more critical one can be bumped while a routine command keeps a tick inside its slack.
 3. A tie goes to the earlier tagged tick, and then to the earlier insert.
 4. What's left is bumped, as `:no_free_tick(tick, holder)`, `:anchor_bumped(anchor)`,
    `:anchor_deleted` or `:past_end_of_clock`.
