@@ -1,56 +1,5 @@
-import cmdqueue { Id, Queue, Reason, SetBack, Tick, Ticks }
-import ./helpers { Job, by_rank, job, placements }
-
-// Builds a queue whose commands are known by name.
-type Load { queue: Queue<Job> = Queue.new(0), ids: Map<Text, Id<Job>> = Map() }
-
-fn Load.at(edit self, name: Str, rank: Int, tick: Tick, slack: Ticks = 0) {
-  @ids[name] = @queue.insert(job(name, rank), :at(tick), slack)
-}
-
-fn Load.optional(edit self, name: Str, rank: Int, anchor: Str, offset: Ticks, slack: Ticks = 0) {
-  @ids[name] = @queue.insert(job(name, rank), :after(@ids[anchor], offset), slack)
-}
-
-fn Load.essential(edit self, name: Str, rank: Int, anchor: Str, offset: Ticks, slack: Ticks = 0) {
-  @ids[name] =
-    @queue.insert(job(name, rank), :after(@ids[anchor], offset), slack, is_essential: true)
-}
-
-fn Load.name(self, id: Id<Job>) -> Str { @queue.get(id)?.payload.name else panic("not queued") }
-
-fn Load.why(self, reason: Reason<Job>) -> Text {
-  match reason {
-    :no_free_tick(tick, holder) => "lost {tick} to {@name(holder)}"
-    :anchor_bumped(anchor) => "went with {@name(anchor)}"
-    :anchor_deleted => "has no anchor"
-    :past_end_of_clock => "is past the clock"
-    :withdrawn => "is withdrawn"
-  }
-}
-
-fn Load.describe(self, setback: SetBack<Job>) -> Text {
-  expect setback.payload.name == @name(setback.id)
-  "{@name(setback.id)} +{setback.delay}, as {@name(setback.failed)} {@why(setback.reason)}"
-}
-
-fn Load.expect_answer(self, placed: Str, bumped: Str = "", set_back: Str = "") {
-  timeline = @queue.resolve(by_rank)
-  expect placements(timeline) == placed
-  expect timeline.bumped.map(one => "{one.payload.name} {@why(one.reason)}").join("; ") == bumped
-  expect timeline.set_back.map(setback => @describe(setback)).join("; ") == set_back
-  expect timeline.set_back.filter(setback => setback.is_withdrawn).map(setback => setback.id)
-    == timeline.bumped.filter(one => one.reason is :withdrawn).map(one => one.id)
-}
-
-fn camera_and_burn(slack: Ticks) -> Load {
-  var load = Load {}
-  load.at("on", 2, 100, slack)
-  load.essential("off", 2, "on", 90)
-  load.at("burn", 9, 190)
-  load.at("ping", 1, 100)
-  load
-}
+import cmdqueue { Queue, Tick, Ticks }
+import ./helpers { Load, by_rank, camera_and_burn, job }
 
 test "a delay saves an activity, and leaves the queue as it was" {
   load = camera_and_burn(slack: 5)
@@ -218,7 +167,7 @@ test "a refused edit changes no answer, and a mark follows its command to a new 
   expect load.queue.get(off)?.is_essential == true
   load.expect_answer("on@100 burn@190 off@195", bumped: "ping lost 100 to on")
 
-  _ = load.queue.delete(burn)
+  load.delete("burn")
   load.expect_answer("on@100", bumped: "off has no anchor; ping lost 100 to on")
 }
 
@@ -227,7 +176,7 @@ test "an activity runs without an essential command that's deleted, and what hun
   load.at("on", 5, 100)
   load.essential("shoot", 5, "on", 10)
   load.essential("off", 5, "shoot", 10)
-  _ = load.queue.delete(load.ids["shoot"])
+  load.delete("shoot")
   load.expect_answer("on@100", bumped: "off has no anchor")
 }
 

@@ -4,6 +4,7 @@
 
 import cmdqueue { Bumped, Id, Placed, Queue, Reason, Refusal, SetBack, Tag, Timeline }
 import random
+import ./helpers { why }
 
 const first_horizon = 2
 
@@ -365,22 +366,12 @@ fn Both.rebuilt(self, seed: u64) -> Both {
 fn Both.without_ids(self, timeline: Timeline<Int>) -> List<Text> {
   timeline.placed.map(placed => "{@number(placed.id)} is {placed.payload}, at {placed.tick}")
     + timeline.bumped.map(
-      bumped => "{@number(bumped.id)} is {bumped.payload}, and {@why(bumped.reason)}"
+      bumped => "{@number(bumped.id)} is {bumped.payload}, and {why(bumped.reason, id => "{@number(id)}")}"
     )
     + timeline.set_back.map(
       setback => "{@number(setback.id)} is {setback.payload}, {setback.delay} late, "
-        + "as {@number(setback.failed)} {@why(setback.reason)}"
+        + "as {@number(setback.failed)} {why(setback.reason, id => "{@number(id)}")}"
     )
-}
-
-fn Both.why(self, reason: Reason<Int>) -> Text {
-  match reason {
-    :no_free_tick(tick, holder) => "lost {tick} to {@number(holder)}"
-    :anchor_bumped(anchor) => "hangs off {@number(anchor)}"
-    :anchor_deleted => "has no anchor"
-    :past_end_of_clock => "is too late"
-    :withdrawn => "is withdrawn"
-  }
 }
 
 fn Both.number(self, id: Id<Int>) -> Int { @ids.find(id) else panic("an id of another queue") }
