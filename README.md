@@ -72,7 +72,9 @@ commands. An id can be saved, but after a restart it may name another command, s
 "heater" deletes "burn". In place of ids, put a key of your own in each payload. Save the horizon
 and the commands, in the order of `ids()`, and name each anchor by its key. To rebuild, insert them
 in that order, which settles ties, and map each key to its new id. If a command's anchor comes later
-in the order, insert it unmarked with an absolute tag, and move and mark it afterwards.
+in the order, insert it unmarked with an absolute tag, and move and mark it afterwards. If its anchor
+was deleted, it has no key to name. Insert a stand-in at the horizon, hang the command off that, and
+delete the stand-in at the end.
 
 ## How a clash is settled
 

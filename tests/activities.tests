@@ -1,5 +1,5 @@
 import cmdqueue { Queue, Tick, Ticks }
-import ./helpers { Load, by_rank, camera_and_burn, job }
+import ./helpers { Job, Load, by_rank, camera_and_burn, job }
 
 test "a delay saves an activity, and leaves the queue as it was" {
   load = camera_and_burn(slack: 5)
@@ -316,4 +316,88 @@ test "a head that has shifted to the clock's last tick is withdrawn with no dela
     bumped: "on is withdrawn; off went with on",
     set_back: "on +0, as off is past the clock",
   )
+}
+
+test "a relative head keeps its delay when its anchor is delayed too" {
+  var load = Load {}
+  load.at("power", 5, 100, slack: 1)
+  load.essential("unpower", 5, "power", 100)
+  load.optional("open", 5, "power", 10, slack: 5)
+  load.essential("close", 5, "open", 20)
+  load.at("heater", 5, 50, slack: 1)
+  load.essential("cool", 7, "heater", 149)
+  load.at("burn1", 9, 130)
+  load.at("burn2", 9, 199)
+  load.expect_answer(
+    "heater@51 power@101 open@112 burn1@130 close@132 burn2@199 cool@200 unpower@201",
+    set_back: "power +1, as unpower lost 200 to cool; open +1, as close lost 130 to burn1; "
+      + "heater +1, as cool lost 199 to burn2",
+  )
+}
+
+test "the tick that a withdrawn head frees goes to an earlier loser" {
+  var load = Load {}
+  load.at("trim1", 9, 100)
+  load.at("trim2", 9, 101)
+  load.at("ping", 0, 100, slack: 2)
+  load.at("on", 5, 102)
+  load.essential("off", 5, "on", 90)
+  load.at("burn", 9, 192)
+  load.expect_answer(
+    "trim1@100 trim2@101 ping@102 burn@192",
+    bumped: "on is withdrawn; off went with on",
+    set_back: "on +0, as off lost 192 to burn",
+  )
+}
+
+test "of two failures the earlier insert is reported, and the withdrawn head holds the horizon up" {
+  var load = Load {}
+  load.at("on", 5, 100)
+  load.essential("off", 5, "on", 90)
+  load.essential("shoot", 5, "on", 10)
+  load.at("trim", 9, 110)
+  load.at("burn", 9, 190)
+  load.expect_answer(
+    "trim@110 burn@190",
+    bumped: "on is withdrawn; off went with on; shoot went with on",
+    set_back: "on +0, as off lost 190 to burn",
+  )
+
+  expect load.queue.advance_horizon(105) fails :strands_command(100, 105)
+  load.delete("on")
+  load.queue.advance_horizon(105)
+  load.expect_answer("trim@110 burn@190", bumped: "off has no anchor; shoot has no anchor")
+}
+
+fn rank_in_phase(command: Job, tick: Tick) -> Int {
+  if command.name == "off" and tick >= 191 { 9 } else { command.rank }
+}
+
+test "a delay can take a follower into a phase where it ranks higher" {
+  var load = Load {}
+  load.at("on", 5, 100, slack: 5)
+  load.essential("off", 1, "on", 90)
+  load.at("dump1", 5, 190)
+  load.at("dump2", 5, 191)
+  load.expect_timeline(
+    load.queue.resolve((a, b, tick) => rank_in_phase(a, tick) > rank_in_phase(b, tick)),
+    "on@101 dump1@190 off@191",
+    bumped: "dump2 lost 191 to off",
+    set_back: "on +1, as off lost 190 to dump1",
+  )
+}
+
+test "a command whose anchor was deleted can be marked, and then needs unmarking to be absolute" {
+  var load = Load {}
+  load.at("on", 5, 100)
+  load.optional("shoot", 5, "on", 10)
+  load.essential("off", 5, "shoot", 10)
+  load.delete("on")
+  load.queue.set_essential(load.ids["shoot"], true)
+  load.expect_answer("", bumped: "shoot has no anchor; off went with shoot")
+
+  expect load.move("shoot", :at(300)) fails :absolute_essential
+  load.queue.set_essential(load.ids["shoot"], false)
+  load.move("shoot", :at(300))
+  load.expect_answer("shoot@300 off@310")
 }

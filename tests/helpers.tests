@@ -76,7 +76,16 @@ fn Load.describe_setback(self, setback: SetBack<Job>) -> Text {
 
 // Checks the whole timeline that `by_rank` gives.
 pub fn Load.expect_answer(self, placed: Str, bumped: Str = "", set_back: Str = "") {
-  timeline = @queue.resolve(by_rank)
+  @expect_timeline(@queue.resolve(by_rank), placed, bumped, set_back)
+}
+
+pub fn Load.expect_timeline(
+  self,
+  timeline: Timeline<Job>,
+  placed: Str,
+  bumped: Str,
+  set_back: Str,
+) {
   expect placements(timeline) == placed
   expect timeline.bumped.map(one => @describe(one.id, one.reason)).join("; ") == bumped
   expect timeline.set_back.map(setback => @describe_setback(setback)).join("; ") == set_back
