@@ -1,5 +1,5 @@
-// Judges a finished sweep, which is one round of `resolve`: which activities are broken, and how
-// their heads are set back for the next round.
+// Judges a round that the sweep has finished: which activities are broken, and how their heads are
+// set back for the next round.
 
 part of cmdqueue
 
@@ -21,30 +21,30 @@ pub data SetBack<T: Owned> {
 // The head of each broken activity, with its failed commands in the order of inserts.
 type Broken<T: Owned> = Map<Id<T>, List<Id<T>>>
 
-// Cuts `failed` down to those that did fail in this round, and puts them in the order of inserts.
-fn Sweep.list_failures(edit self) {
-  proved require @queue.are_essential(@failed)
-  proved require every id: Id<T> { not @round().has_failed(id) or @failed.has(id) }
+// Returns the commands that failed in this round, in the order of inserts.
+fn Sweep.failures(self) -> List<Id<T>> {
+  proved require @queue.are_essential(@suspects)
+  proved require every id: Id<T> { not @round().has_failed(id) or @suspects.has(id) }
   claim never panics
-  claim identical(self, Sweep { ..old self, failed: @failed }) and @round().lists_failures(@failed)
+  claim @round().lists_failures(result)
 
-  var failed = @failed.filter(id => @has_failed(id))
+  var failed = @suspects.filter(id => @has_failed(id))
   @queue.put_in_order(edit failed)
-  @failed = failed
+  failed
 }
 
 // Returns the placed commands that a round's verdict turns on: the anchor of each failed command,
 // the holder of the tick that it lost, and all that those hang off. Each comes after its anchor, so
 // one pass over them does for chains of any length.
-fn Sweep.involved(self) -> List<Id<T>> {
-  proved require @can_be_judged() and @round().lists_failures(@failed)
+fn Sweep.involved(self, failed: [Id<T>]) -> List<Id<T>> {
+  proved require @can_be_judged() and @round().lists_failures(failed)
   claim never panics
   claim @involves_enough(result)
 
   var found = Set<Id<T>>()
-  for done, id in @failed {
+  for done, id in failed {
     invariant @has_whole_chains(found)
-    invariant every each in @failed[..done] {
+    invariant every each in failed[..done] {
       (if @queue.anchor_of(each) is some(anchor) { found.has(anchor) })
         and if @lost_to(each) is some(holder) { found.has(holder) }
     }
@@ -94,17 +94,15 @@ fn Sweep.has_failed(self, essential: Id<T>) -> Bool {
   not @ticks.has(essential) and @queue.anchor_of(essential) is some(anchor) and @ticks.has(anchor)
 }
 
-fn Sweep.broken(self, involved: [Id<T>]) -> Broken<T> {
-  proved require @can_be_judged()
-    and @round().lists_failures(@failed)
-    and @involves_enough(involved)
+fn Sweep.broken(self, failed: [Id<T>], involved: [Id<T>]) -> Broken<T> {
+  proved require @can_be_judged() and @round().lists_failures(failed) and @involves_enough(involved)
   claim never panics
   claim @round().is_summed_up_by(result)
   claim every head, _ in result { involved.has(head) }
 
   var broken = Map<Id<T>, List<Id<T>>>()
   heads = @heads(involved)
-  for done, id in @failed {
+  for done, id in failed {
     invariant every head, ids in broken {
       not ids.is_empty()
         and involved.has(head)
@@ -112,7 +110,7 @@ fn Sweep.broken(self, involved: [Id<T>]) -> Broken<T> {
         and every each in ids { @round().breaks(each, head) }
     }
 
-    invariant every each in @failed[..done] {
+    invariant every each in failed[..done] {
       broken.get(@round().head_of(each)) is some(ids) and ids.has(each)
     }
 
@@ -143,46 +141,55 @@ fn Sweep.heads(self, involved: [Id<T>]) -> Map<Id<T>, Id<T>> {
 }
 
 // Sets back the heads that this round calls for, ready for the next.
-fn Sweep.set_back_heads<T: Owned + Copy>(edit self, earlier: ProofOnly<Rounds<T>>) {
+fn Sweep.prepare_next_round<T: Owned + Copy>(
+  edit self,
+  take failed: List<Id<T>>,
+  earlier: ProofOnly<Rounds<T>>,
+) {
   proved require @is_at_rest()
     and @can_be_judged()
-    and @round().lists_failures(@failed)
-    and not @failed.is_empty()
-  proved require counts_the_delays(@delays, earlier.list, SpecMap.of(@setbacks))
+    and @round().lists_failures(failed)
+    and not failed.is_empty()
+  proved require counts_the_delays(@times_delayed, earlier.list, SpecMap.of(@setbacks))
 
   spec round = (old self).round()
   claim never panics
   claim round.leads_to(earlier.list, SpecMap.of(@setbacks)) and @is_ready_after(round)
-  claim counts_the_delays(@delays, earlier.list + [round], SpecMap.of(@setbacks))
+  claim counts_the_delays(@times_delayed, earlier.list + [round], SpecMap.of(@setbacks))
 
-  due = @due_setbacks(earlier)
+  due = @due_setbacks(failed, earlier)
   proof due_setbacks_are_allowed(self, earlier.list, due)
+
+  // A failure stands until some visit mends it, so the next round starts by suspecting just these.
+  @suspects = failed
+  proof failures_are_enough_suspects(old self, self)
   for done, setback in due {
     invariant @is_ready_after(round)
     invariant every each in due[..done] { identical(@setbacks.get(each.id), some(each)) }
     invariant every id: Id<T> {
       if not (any each in due[..done] { each.id == id }) {
         identical(@setbacks.get(id), (old @setbacks).get(id))
-          and @delays.get(id) == (old @delays).get(id)
+          and @times_delayed.get(id) == (old @times_delayed).get(id)
       }
     }
 
     invariant every each in due[..done] {
-      each.is_withdrawn or @delays.get(each.id) == times_set_back(earlier.list, each.id) + 1
+      each.is_withdrawn or @times_delayed.get(each.id) == times_set_back(earlier.list, each.id) + 1
     }
 
     if not setback.is_withdrawn {
-      times = @delays.get(setback.id) else 0
-      @delays[setback.id] = times.checked_add(1) else panic("a head's delays are limited")
+      // Only the claims show that this sum fits, so it panics explicitly (see cmdqueue.stet).
+      times = @times_delayed.get(setback.id) else 0
+      @times_delayed[setback.id] = times.checked_add(1) else panic("a head's delays are limited")
     }
 
-    @apply(setback, proof_only(round))
+    @set_back(setback, proof_only(round))
   }
 }
 
 // Records a setback, and has the next round visit the tick that the head leaves and the one it
 // wants.
-fn Sweep.apply<T: Owned + Copy>(edit self, setback: SetBack<T>, before: ProofOnly<Round<T>>) {
+fn Sweep.set_back<T: Owned + Copy>(edit self, setback: SetBack<T>, before: ProofOnly<Round<T>>) {
   proved require @is_ready_after(before) and @queue.allows_entry(setback)
   claim @is_ready_after(before)
   claim every id: Id<T> {
@@ -202,15 +209,19 @@ fn Sweep.apply<T: Owned + Copy>(edit self, setback: SetBack<T>, before: ProofOnl
 }
 
 // Returns the new entry in the report of each head that this round sets back.
-fn Sweep.due_setbacks<T: Owned + Copy>(self, earlier: ProofOnly<Rounds<T>>) -> List<SetBack<T>> {
-  proved require @can_be_judged() and @round().lists_failures(@failed) and not @failed.is_empty()
-  proved require counts_the_delays(@delays, earlier.list, SpecMap.of(@setbacks))
+fn Sweep.due_setbacks<T: Owned + Copy>(
+  self,
+  failed: [Id<T>],
+  earlier: ProofOnly<Rounds<T>>,
+) -> List<SetBack<T>> {
+  proved require @can_be_judged() and @round().lists_failures(failed) and not failed.is_empty()
+  proved require counts_the_delays(@times_delayed, earlier.list, SpecMap.of(@setbacks))
   claim never panics
   claim @round().calls_for(earlier.list, result)
 
-  involved = @involved()
-  broken = @broken(involved)
-  heads = @heads_to_set_back(broken, involved)
+  involved = @involved(failed)
+  broken = @broken(failed, involved)
+  heads = @due_heads(broken, involved)
   var due = List<SetBack<T>>()
   for done, head in heads {
     invariant due.size == done and every i, setback in due {
@@ -218,15 +229,15 @@ fn Sweep.due_setbacks<T: Owned + Copy>(self, earlier: ProofOnly<Rounds<T>>) -> L
         and @round().makes(setback.id, times_set_back(earlier.list, setback.id), setback)
     }
 
-    failed = broken.get(head)?.first() else panic("a broken activity has a failed command")
-    due.push(@set_back(head, @delays.get(head) else 0, failed))
+    first = broken.get(head)?.first() else panic("a broken activity has a failed command")
+    due.push(@next_setback(head, @times_delayed.get(head) else 0, first))
   }
 
   due
 }
 
 // Returns the heads of the activities that don't wait, or the latest head if they all would.
-fn Sweep.heads_to_set_back(self, broken: Broken<T>, involved: [Id<T>]) -> List<Id<T>> {
+fn Sweep.due_heads(self, broken: Broken<T>, involved: [Id<T>]) -> List<Id<T>> {
   proved require @can_be_judged() and @round().is_summed_up_by(broken) and not broken.is_empty()
   proved require @involves_enough(involved) and every head, _ in broken { involved.has(head) }
   claim never panics
@@ -324,17 +335,22 @@ fn Sweep.waits(self, head: Id<T>, failed: [Id<T>], nearest: Map<Id<T>, Id<T>>) -
   true
 }
 
-// Delays a placed head to the tick after its own, or else withdraws it. It has already been delayed
-// so many times.
-fn Sweep.set_back<T: Owned + Copy>(self, head: Id<T>, times: Int, failed: Id<T>) -> SetBack<T> {
+// Returns a placed head's entry in the report after one more setback, which delays it to the tick
+// after its own, or else withdraws it. It has already been delayed `times` times.
+fn Sweep.next_setback<T: Owned + Copy>(self, head: Id<T>, times: Int, failed: Id<T>) -> SetBack<T> {
   proved require @can_be_judged() and @ticks.has(head) and @round().is_first_to_break(failed, head)
   claim @round().makes(head, times, result)
 
   command = @queue.command(head)
   placed = @tick_of(head)
   contender = @contender(head) else panic("a command that's placed has a tag")
+
+  // Slack ends at the clock's last tick, so this also withdraws a head that's placed there.
   is_withdrawn = placed == contender.last or times >= max_delays
   delay = @setbacks.get(head)?.delay else 0
+
+  // This is worked out for a withdrawn head too, where it may pass the largest Int, so it needs an
+  // i128. Only the claims show that it fits otherwise, so it panics explicitly (see cmdqueue.stet).
   longer = Ticks.of(i128(placed) + 1 - contender.wanted + delay)
   SetBack {
     id: head,

@@ -112,7 +112,7 @@ fn Sweep.place(edit self, id: Id<T>, tick: Tick?, reached: ProofOnly<Tick>) {
     @note_followers(id, reached)
   } else {
     @ticks.swap_remove(id)
-    if @queue.command(id).is_essential { @failed.push(id) }
+    if @queue.command(id).is_essential { @suspects.push(id) }
   }
 }
 
@@ -120,29 +120,29 @@ fn Sweep.place(edit self, id: Id<T>, tick: Tick?, reached: ProofOnly<Tick>) {
 fn Sweep.note_followers(edit self, anchor: Id<T>, reached: ProofOnly<Tick>) {
   proved require @queue.has_followers(@followers)
     and @keeps_changes_from(reached)
-    and @queue.are_essential(@failed)
+    and @queue.are_essential(@suspects)
   proved require @round().time(anchor) >= reached
-  claim @keeps_changes_from(reached) and @queue.are_essential(@failed)
+  claim @keeps_changes_from(reached) and @queue.are_essential(@suspects)
   claim every change in (old @changes).items() { @changes.items().has(change) }
-  claim every id in old @failed { @failed.has(id) }
+  claim every id in old @suspects { @suspects.has(id) }
   claim every id: Id<T> {
     if @queue.anchor_of(id) == anchor and @ticks.has(anchor) {
-      @has_noted(id, @round().wanted(id)) and (@failed.has(id) or not @queue.is_essential(id))
+      @has_noted(id, @round().wanted(id)) and (@suspects.has(id) or not @queue.is_essential(id))
     }
   }
 
   followers = @followers.get(anchor) else return
   if not @ticks.has(anchor) { return }
   for done, id in followers {
-    invariant @keeps_changes_from(reached) and @queue.are_essential(@failed)
+    invariant @keeps_changes_from(reached) and @queue.are_essential(@suspects)
     invariant every change in (old @changes).items() { @changes.items().has(change) }
-    invariant every each in old @failed { @failed.has(each) }
+    invariant every each in old @suspects { @suspects.has(each) }
     invariant every each in followers[..done] {
       @has_noted(each, @round().wanted(each))
-        and (@failed.has(each) or not @queue.is_essential(each))
+        and (@suspects.has(each) or not @queue.is_essential(each))
     }
 
-    if @queue.command(id).is_essential { @failed.push(id) }
+    if @queue.command(id).is_essential { @suspects.push(id) }
     if @wanted(id) is some(tick) { @changes.push(Change { tick, id }, is_earlier) }
   }
 }

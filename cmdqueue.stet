@@ -7,6 +7,10 @@ part resolve, activities, sweep, changes, contest, rounds
 part proofs/chains, proofs/sweep_invariants, proofs/sweep_contests, proofs/sweep_progress
 part proofs/sweep_results, proofs/judging
 
+// An importer's release proves each guard again for its own payload type, and refuses one that it
+// can't prove. It can't count on this package's longer claims, so a guard that would rest on those
+// is written as an explicit panic, and proved.stet shows that it never happens. Only
+// test/importer.sh notices if one is turned back into a guard.
 must be proved
 must only panic explicitly
 must terminate

@@ -127,7 +127,7 @@ pub fn Queue.resolve<T: Owned + Copy, E>(
   loop {
     invariant identical(sweep.queue, self) and sweep.is_ready_after(before)
     invariant @goes_through(earlier.list, SpecMap.of(sweep.setbacks))
-    invariant counts_the_delays(sweep.delays, earlier.list, SpecMap.of(sweep.setbacks))
+    invariant counts_the_delays(sweep.times_delayed, earlier.list, SpecMap.of(sweep.setbacks))
     invariant follow_the_lookup(earlier.list) and account_for_the_questions(earlier.list)
     invariant every answers: Answers<T> {
       if were_given(answers) { before.is_decided_by(answers) }
@@ -136,12 +136,10 @@ pub fn Queue.resolve<T: Owned + Copy, E>(
     decreases @setbacks_left(earlier.list, SpecMap.of(sweep.setbacks))
 
     sweep.run(proof_only(before), outranks)
-    spec swept = sweep
-    sweep.list_failures()
-    proof listing_failures_keeps_the_rest(swept, sweep)
+    failed = sweep.failures()
     proof resting_sweep_is_finished(sweep)
     proof finished_sweep_can_be_judged(sweep)
-    if sweep.failed.is_empty() {
+    if failed.is_empty() {
       timeline = Timeline {
         placed: sweep.placed(),
         bumped: sweep.bumped(),
@@ -165,7 +163,7 @@ pub fn Queue.resolve<T: Owned + Copy, E>(
     }
 
     spec before = sweep.round()
-    sweep.set_back_heads(proof_only(earlier))
+    sweep.prepare_next_round(failed, proof_only(earlier))
     proof setbacks_run_out(earlier.list, before, SpecMap.of(sweep.setbacks))
     proof one_more_round(earlier.list, before, SpecMap.of(sweep.setbacks))
     spec earlier = Rounds { list: earlier.list + [before] }

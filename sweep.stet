@@ -9,13 +9,15 @@ part of cmdqueue
 // A command that could take any tick from `wanted` to `last`.
 type Contender<T: Owned> { id: Id<T>, wanted: Tick, last: Tick }
 
+// What one call of `resolve` knows. It lasts for all the rounds, each of which is a call of `run`.
 type Sweep<T: Owned> {
   queue: read Queue<T>,
   // The relative commands that hang directly off each anchor.
   followers: Map<Id<T>, List<Id<T>>>,
-  // The heads that earlier rounds have delayed or withdrawn, and how many times each was delayed.
+  // The heads that earlier rounds have delayed or withdrawn.
   setbacks: Map<Id<T>, SetBack<T>> = Map(),
-  delays: Map<Id<T>, Int> = Map(),
+  // How many times each has been delayed. Its setback says by how many ticks.
+  times_delayed: Map<Id<T>, Int> = Map(),
   // The changes at ticks that the round hasn't reached.
   changes: Heap<Change<T>> = Heap(),
   // Who has each tick, and the same the other way round. Where the round hasn't reached, these are
@@ -24,8 +26,8 @@ type Sweep<T: Owned> {
   ticks: Map<Id<T>, Tick> = Map(),
   // Who wanted each tick and didn't get it, when it was last visited.
   losers: Map<Tick, List<Id<T>>> = Map(),
-  // The commands that have failed, in the order of inserts. During a round, any that may have.
-  failed: List<Id<T>> = [],
+  // Each essential command that may have failed, in no order and perhaps more than once.
+  suspects: List<Id<T>> = [],
 }
 
 // How far a round has got.
@@ -54,7 +56,9 @@ fn Visit.entrants(self, cursor: Cursor<T>) -> [Contender<T>] {
 
 fn Sweep.new(queue: Queue<T>) -> Sweep<T> {
   claim never panics
-  claim identical(result.queue, queue) and result.setbacks.is_empty() and result.delays.is_empty()
+  claim identical(result.queue, queue)
+    and result.setbacks.is_empty()
+    and result.times_delayed.is_empty()
   claim result.is_ready_after(Round.of_nothing())
 
   var sweep = Sweep<T> { queue, followers: queue.followers(), changes: queue.absolute_tags() }
@@ -266,6 +270,8 @@ fn Sweep.take_winner(self, visit: Visit<T>, position: Size?, edit cursor: Cursor
     and @round().is_left_waiting(visit.tick, result, cursor.waiting)
 
   at = try position
+
+  // Only the claims show that the index is in range, so this panics explicitly (see cmdqueue.stet).
   if at >= visit.entrants(cursor).size { panic("the winner is one of the entrants") }
   prove @contest(visit.tick).is_entrant(ids_of(visit.entrants(cursor))[at])
   if visit.tagged.is_empty() { cursor.waiting.remove(at).id } else { visit.tagged[at].id }

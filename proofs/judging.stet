@@ -40,9 +40,9 @@ spec fn Round.lists_failures(self, ids: [Id<T>]) -> Bool {
   @queue.is_oldest_first(ids) and every id: Id<T> { ids.has(id) == @has_failed(id) }
 }
 
-proof fn listing_failures_keeps_the_rest<T: Owned>(was: Sweep<T>, sweep: Sweep<T>) {
-  require was.is_at_rest() and identical(sweep, Sweep { ..was, failed: sweep.failed })
-  require sweep.round().lists_failures(sweep.failed)
+proof fn failures_are_enough_suspects<T: Owned>(was: Sweep<T>, sweep: Sweep<T>) {
+  require was.is_at_rest() and identical(sweep, Sweep { ..was, suspects: sweep.suspects })
+  require sweep.round().lists_failures(sweep.suspects)
   claim sweep.is_at_rest()
 
   // This step spares a long search.

@@ -24,7 +24,7 @@ spec fn Sweep.has_inputs_of(self, was: Sweep<T>) -> Bool {
   identical(@queue, was.queue)
     and identical(@followers, was.followers)
     and identical(@setbacks, was.setbacks)
-    and identical(@delays, was.delays)
+    and identical(@times_delayed, was.times_delayed)
 }
 
 // True if a round is over.
@@ -138,8 +138,8 @@ spec fn Sweep.can_note_from(self, end: Int) -> Bool {
     and @round().keeps_the_horizon()
     and @queue.has_followers(@followers)
     and @keeps_changes_from(end)
-    and @queue.are_essential(@failed)
-    and every id: Id<T> { not @round().has_failed(id) or @failed.has(id) }
+    and @queue.are_essential(@suspects)
+    and every id: Id<T> { not @round().has_failed(id) or @suspects.has(id) }
 }
 
 spec fn Queue.has_followers(self, followers: Map<Id<T>, List<Id<T>>>) -> Bool {

@@ -128,7 +128,8 @@ proof fn steps_make_a_visit<T: Owned>(
     and awarded.is_award_of(was, tick)
   require was.round().may_award(tick, awarded.holders.get(tick))
   require identical(sweep.round(), awarded.round()) and identical(sweep.holders, awarded.holders)
-  require identical(sweep.followers, awarded.followers) and identical(sweep.failed, awarded.failed)
+  require identical(sweep.followers, awarded.followers)
+    and identical(sweep.suspects, awarded.suspects)
   require sweep.keeps_changes_after(tick, awarded) and sweep.files_everyone()
   claim sweep.is_visit_of(was, tick)
 }
