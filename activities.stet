@@ -29,7 +29,7 @@ fn Sweep.failures(self) -> List<Id<T>> {
   claim @round().lists_failures(result)
 
   var failed = @suspects.filter(id => @has_failed(id))
-  @queue.put_in_order(edit failed)
+  @queue.sort_and_dedup(edit failed)
   failed
 }
 

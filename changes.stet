@@ -69,7 +69,7 @@ fn Sweep.call_up(edit self, tick: Tick, edit ids: List<Id<T>>) {
     @changes.pop(is_earlier)
   }
 
-  @queue.put_in_order(edit ids)
+  @queue.sort_and_dedup(edit ids)
 }
 
 // Gives this tick to the winner, or leaves it empty. If the last round did the same, that changes

@@ -115,12 +115,10 @@ pub fn Queue.get(self, id: Id<T>) -> read Command<T>? { @commands.get(id) }
 // Returns the id of each command, in the order in which they were inserted.
 pub fn Queue.ids(self) -> List<Id<T>> {
   claim every id: Id<T> { result.has(id) == (@get(id) is not none) }
-  claim every j in 0..result.size {
-    every i in 0..j { @is_older(result[i], result[j]) }
-  }
+  claim @is_oldest_first(result)
 
   var ids = @commands.ids()
-  ids.sort_by(id => @command(id).sequence)
+  @sort_oldest_first(edit ids)
   ids
 }
 
@@ -312,6 +310,9 @@ fn Queue.command(self, id: Id<T>) -> read Command<T> {
   @commands.get(id) else panic("the id came from this queue's own list")
 }
 
+// Puts commands in the order of their inserts. One that's listed twice ends up beside itself.
+fn Queue.sort_oldest_first(self, edit ids: List<Id<T>>) { ids.sort_by(id => @command(id).sequence) }
+
 fn Queue.check_tag(self, tag: Tag<T>) fails Refusal {
   match tag {
     :at(tick) => if tick < @horizon { fail :before_horizon(tick, @horizon) }
@@ -407,6 +408,13 @@ pub spec fn Queue.differs_only_in(self, id: Id<T>, before: Queue<T>) -> Bool {
 // True if both commands are in the queue, and `a` was inserted first.
 pub spec fn Queue.is_older(self, a: Id<T>, b: Id<T>) -> Bool {
   @get(a) is some(first) and @get(b) is some(second) and first.sequence < second.sequence
+}
+
+// True if these commands are in the order of their inserts, with none listed twice.
+pub spec fn Queue.is_oldest_first(self, ids: [Id<T>]) -> Bool {
+  every j in 0..ids.size {
+    every i in 0..j { @is_older(ids[i], ids[j]) }
+  }
 }
 
 pub spec fn Queue.keeps_order_of(self, before: Queue<T>) -> Bool {

@@ -76,7 +76,8 @@ pub fn Queue.resolve<T: Owned + Copy, E>(
 
   // The bumped commands are in the order in which they were inserted, and so are the setbacks.
   claim if succeeds {
-    @is_in_order(result.bumped) and @lists_in_order(result.set_back)
+    @is_oldest_first(result.bumped.map(each => each.id))
+      and @is_oldest_first(result.set_back.map(each => each.id))
   }
 
   // A command never runs unless all of its essential followers run.
@@ -173,11 +174,11 @@ pub fn Queue.resolve<T: Owned + Copy, E>(
 fn Sweep.listed_setbacks<T: Owned + Copy>(self) -> List<SetBack<T>> {
   proved require @queue.allows(SpecMap.of(@setbacks))
   claim never panics
-  claim @has_setbacks_of(result) and @queue.lists_in_order(result)
+  claim @has_setbacks_of(result) and @queue.is_oldest_first(result.map(each => each.id))
 
-  var report = @setbacks.values()
-  report.sort_by(setback => @queue.command(setback.id).sequence)
-  report
+  var heads = @setbacks.keys()
+  @queue.sort_oldest_first(edit heads)
+  heads.map(head => @setbacks.get(head) else panic("it's one of the keys"))
 }
 
 fn Sweep.placed<T: Owned + Copy>(self) -> List<Placed<T>> {
@@ -200,7 +201,7 @@ fn Sweep.bumped<T: Owned + Copy>(self) -> List<Bumped<T>> {
   proved require @is_sound() and @is_finished()
   claim never panics
   claim @is_reported_by(result)
-  claim @queue.is_in_order(result)
+  claim @queue.is_oldest_first(result.map(each => each.id))
 
   var bumped = List<Bumped<T>>()
   ids = @queue.ids()
@@ -211,7 +212,7 @@ fn Sweep.bumped<T: Owned + Copy>(self) -> List<Bumped<T>> {
     }
 
     invariant every each in bumped { @explains(each) }
-    invariant @queue.is_in_order(bumped)
+    invariant @queue.is_oldest_first(bumped.map(each => each.id))
     invariant every each in bumped {
       every later in ids[done..] { @queue.is_older(each.id, later) }
     }
@@ -239,18 +240,6 @@ fn Sweep.reason_for(self, id: Id<T>, tag: Tag<T>) -> Reason<T> {
 }
 
 // The claims of `resolve` are written in these terms.
-
-pub spec fn Queue.is_in_order(self, bumped: [Bumped<T>]) -> Bool {
-  every j in 0..bumped.size {
-    every i in 0..j { @is_older(bumped[i].id, bumped[j].id) }
-  }
-}
-
-pub spec fn Queue.lists_in_order(self, set_back: [SetBack<T>]) -> Bool {
-  every j in 0..set_back.size {
-    every i in 0..j { @is_older(set_back[i].id, set_back[j].id) }
-  }
-}
 
 // The delay that's reported for a command, which is 0 if there's none, or none if it's withdrawn.
 pub spec fn Timeline.delay(self, id: Id<T>) -> Int? { delay_of(setbacks_of(@set_back), id) }

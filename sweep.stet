@@ -332,13 +332,16 @@ fn Sweep.record_losers(edit self, tick: Tick, take ids: List<Id<T>>) -> List<Con
 }
 
 // Puts commands in the order of their inserts, with each just once.
-fn Queue.put_in_order(self, edit ids: List<Id<T>>) {
+fn Queue.sort_and_dedup(self, edit ids: List<Id<T>>) {
   proved require @has_all(ids)
   claim never panics
   claim @is_oldest_first(ids) and every id: Id<T> { ids.has(id) == (old ids).has(id) }
 
-  ids.sort_by(id => @command(id).sequence)
+  @sort_oldest_first(edit ids)
+  prove @has_all(ids)
   ids.dedup()
+  prove @has_all(ids)
+  prove every i in 1..ids.size { @is_older(ids[i - 1], ids[i]) }
 }
 
 // Returns those of these commands that count as tagged for this tick.

@@ -203,8 +203,8 @@ spec fn is_resolution(queue: Queue<Text>, timeline: Timeline<Text>) -> Bool {
         and command.payload == bumped.payload
         and timeline.bears_out(bumped, command, queue)
     })
-    and queue.is_in_order(timeline.bumped)
-    and queue.lists_in_order(timeline.set_back)
+    and queue.is_oldest_first(timeline.bumped.map(each => each.id))
+    and queue.is_oldest_first(timeline.set_back.map(each => each.id))
     and queue.allows(setbacks_of(timeline.set_back))
 }
 
@@ -271,8 +271,10 @@ proof fn reasons_pair_up(twins: Twins, first: Timeline<Text>, second: Timeline<T
 
 proof fn setbacks_pair_up(twins: Twins, first: Timeline<Text>, second: Timeline<Text>) {
   require twins.hold_the_same()
-  require twins.a.lists_in_order(first.set_back) and twins.a.allows(setbacks_of(first.set_back))
-  require twins.b.lists_in_order(second.set_back) and twins.b.allows(setbacks_of(second.set_back))
+  require twins.a.is_oldest_first(first.set_back.map(each => each.id))
+    and twins.a.allows(setbacks_of(first.set_back))
+  require twins.b.is_oldest_first(second.set_back.map(each => each.id))
+    and twins.b.allows(setbacks_of(second.set_back))
   require have_same_setbacks(twins, setbacks_of(first.set_back), setbacks_of(second.set_back))
   claim first.set_back.size == second.set_back.size
   claim every i, setback in first.set_back { twins.are_same_setback(setback, second.set_back[i]) }
@@ -287,7 +289,7 @@ proof fn setbacks_pair_up(twins: Twins, first: Timeline<Text>, second: Timeline<
 }
 
 proof fn each_is_listed_once(queue: Queue<Text>, list: [SetBack<Text>]) {
-  require queue.lists_in_order(list)
+  require queue.is_oldest_first(list.map(each => each.id))
   claim every setback in list { identical(setbacks_of(list).get(setback.id), some(setback)) }
 }
 

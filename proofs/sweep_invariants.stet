@@ -159,12 +159,6 @@ spec fn Queue.are_essential(self, ids: [Id<T>]) -> Bool {
   every id in ids { @is_essential(id) }
 }
 
-spec fn Queue.is_oldest_first(self, ids: [Id<T>]) -> Bool {
-  every j in 0..ids.size {
-    every i in 0..j { @is_older(ids[i], ids[j]) }
-  }
-}
-
 spec fn Sweep.keeps_changes_from(self, end: Int) -> Bool {
   is_heap(@changes.items(), is_earlier)
     and every change in @changes.items() { change.tick >= end and @queue.commands.has(change.id) }
