@@ -37,7 +37,7 @@ fn Sweep.failures(self) -> List<Id<T>> {
 // the holder of the tick that it lost, and all that those hang off. Each comes after its anchor, so
 // one pass over them does for chains of any length.
 fn Sweep.involved(self, failed: [Id<T>]) -> List<Id<T>> {
-  proved require @can_be_judged() and @round().lists_failures(failed)
+  proved require @is_finished() and @round().lists_failures(failed)
   claim never panics
   claim @involves_enough(result)
 
@@ -95,7 +95,7 @@ fn Sweep.has_failed(self, essential: Id<T>) -> Bool {
 }
 
 fn Sweep.broken(self, failed: [Id<T>], involved: [Id<T>]) -> Broken<T> {
-  proved require @can_be_judged() and @round().lists_failures(failed) and @involves_enough(involved)
+  proved require @is_finished() and @round().lists_failures(failed) and @involves_enough(involved)
   claim never panics
   claim @round().is_summed_up_by(result)
   claim every head, _ in result { involved.has(head) }
@@ -146,10 +146,7 @@ fn Sweep.prepare_next_round<T: Owned + Copy>(
   take failed: List<Id<T>>,
   earlier: ProofOnly<Rounds<T>>,
 ) {
-  proved require @is_at_rest()
-    and @can_be_judged()
-    and @round().lists_failures(failed)
-    and not failed.is_empty()
+  proved require @is_finished() and @round().lists_failures(failed) and not failed.is_empty()
   proved require counts_the_delays(@times_delayed, earlier.list, SpecMap.of(@setbacks))
 
   spec round = (old self).round()
@@ -214,7 +211,7 @@ fn Sweep.due_setbacks<T: Owned + Copy>(
   failed: [Id<T>],
   earlier: ProofOnly<Rounds<T>>,
 ) -> List<SetBack<T>> {
-  proved require @can_be_judged() and @round().lists_failures(failed) and not failed.is_empty()
+  proved require @is_finished() and @round().lists_failures(failed) and not failed.is_empty()
   proved require counts_the_delays(@times_delayed, earlier.list, SpecMap.of(@setbacks))
   claim never panics
   claim @round().calls_for(earlier.list, result)
@@ -238,7 +235,7 @@ fn Sweep.due_setbacks<T: Owned + Copy>(
 
 // Returns the heads of the activities that don't wait, or the latest head if they all would.
 fn Sweep.due_heads(self, broken: Broken<T>, involved: [Id<T>]) -> List<Id<T>> {
-  proved require @can_be_judged() and @round().is_summed_up_by(broken) and not broken.is_empty()
+  proved require @is_finished() and @round().is_summed_up_by(broken) and not broken.is_empty()
   proved require @involves_enough(involved) and every head, _ in broken { involved.has(head) }
   claim never panics
   claim not result.is_empty() and every head in result { broken.has(head) }
@@ -301,7 +298,7 @@ fn Sweep.nearest_broken_heads(self, broken: Broken<T>, involved: [Id<T>]) -> Map
 
 // Returns true if another activity's setback may move this head, or free each tick that was lost.
 fn Sweep.waits(self, head: Id<T>, failed: [Id<T>], nearest: Map<Id<T>, Id<T>>) -> Bool {
-  proved require @can_be_judged() and @ticks.has(head)
+  proved require @is_finished() and @ticks.has(head)
   proved require every id: Id<T> { failed.has(id) == @round().breaks(id, head) }
   proved require if @queue.anchor_of(head) is some(anchor) {
     nearest.get(anchor) == @round().nearest_broken(anchor)
@@ -338,7 +335,7 @@ fn Sweep.waits(self, head: Id<T>, failed: [Id<T>], nearest: Map<Id<T>, Id<T>>) -
 // Returns a placed head's entry in the report after one more setback, which delays it to the tick
 // after its own, or else withdraws it. It has already been delayed `times` times.
 fn Sweep.next_setback<T: Owned + Copy>(self, head: Id<T>, times: Int, failed: Id<T>) -> SetBack<T> {
-  proved require @can_be_judged() and @ticks.has(head) and @round().is_first_to_break(failed, head)
+  proved require @is_finished() and @ticks.has(head) and @round().is_first_to_break(failed, head)
   claim @round().makes(head, times, result)
 
   command = @queue.command(head)

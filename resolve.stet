@@ -138,8 +138,6 @@ pub fn Queue.resolve<T: Owned + Copy, E>(
 
     sweep.run(proof_only(before), outranks)
     failed = sweep.failures()
-    proof resting_sweep_is_finished(sweep)
-    proof finished_sweep_can_be_judged(sweep)
     if failed.is_empty() {
       timeline = Timeline {
         placed: sweep.placed(),
@@ -182,7 +180,7 @@ fn Sweep.listed_setbacks<T: Owned + Copy>(self) -> List<SetBack<T>> {
 }
 
 fn Sweep.placed<T: Owned + Copy>(self) -> List<Placed<T>> {
-  proved require @is_sound()
+  proved require @maps_agree() and @round().keeps_the_horizon()
   claim never panics
   claim @is_listed_by(result)
 
@@ -198,7 +196,7 @@ fn Sweep.placed<T: Owned + Copy>(self) -> List<Placed<T>> {
 }
 
 fn Sweep.bumped<T: Owned + Copy>(self) -> List<Bumped<T>> {
-  proved require @is_sound() and @is_finished()
+  proved require @is_finished()
   claim never panics
   claim @is_reported_by(result)
   claim @queue.is_oldest_first(result.map(each => each.id))
@@ -211,7 +209,7 @@ fn Sweep.bumped<T: Owned + Copy>(self) -> List<Bumped<T>> {
         == Int(ids[..done].has(other) and not @ticks.has(other))
     }
 
-    invariant every each in bumped { @explains(each) }
+    invariant every each in bumped { @round().explains(each) }
     invariant @queue.is_oldest_first(bumped.map(each => each.id))
     invariant every each in bumped {
       every later in ids[done..] { @queue.is_older(each.id, later) }
@@ -227,7 +225,8 @@ fn Sweep.bumped<T: Owned + Copy>(self) -> List<Bumped<T>> {
 
 // Explains why the finished sweep didn't place this command, which has this tag.
 fn Sweep.reason_for(self, id: Id<T>, tag: Tag<T>) -> Reason<T> {
-  proved require @queue.commands.has(id)
+  proved require @is_finished() and @queue.commands.has(id) and not @ticks.has(id)
+  claim never panics
 
   if @setbacks.get(id)?.is_withdrawn == true { return :withdrawn }
   if tag is :after(anchor, _) {
@@ -236,6 +235,8 @@ fn Sweep.reason_for(self, id: Id<T>, tag: Tag<T>) -> Reason<T> {
   }
 
   wanted = @wanted(id) else return :past_end_of_clock
+  prove @queue.allows(SpecMap.of(@setbacks))
+  proof passed_tick_is_taken(self, id, wanted)
   :no_free_tick(wanted, @holders.get(wanted) else panic("a tick that's wanted is always given out"))
 }
 

@@ -101,7 +101,7 @@ fn Sweep.run<T: Owned, E>(
 ) fails E {
   proved require @is_ready_after(before)
   claim @has_inputs_of(old self)
-  claim if succeeds { @is_at_rest() }
+  claim if succeeds { @is_finished() }
   claim if succeeds { asked_only_about_rivals(@round(), Int.max_value()) }
   claim if succeeds {
     every answers: Answers<T> {
@@ -142,7 +142,7 @@ fn Sweep.begin_visit(edit self, edit cursor: Cursor<T>, before: ProofOnly<Round<
       and @is_visiting(visit, cursor, before)
       and @contest(visit.tick).is_lineup(ids_of(visit.entrants(cursor)))
   } else {
-    @is_at_rest()
+    @is_finished()
   }
 
   claim every answers: Answers<T> {
@@ -178,7 +178,7 @@ fn Sweep.next_tick(self, cursor: Cursor<T>, before: ProofOnly<Round<T>>) -> Tick
       and @has_reached(tick, before)
       and @round().is_waited_by(tick, cursor.waiting)
   } else {
-    @is_at_rest()
+    @is_finished()
   }
 
   claim every answers: Answers<T> {

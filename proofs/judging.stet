@@ -2,38 +2,12 @@
 
 part of cmdqueue
 
-// All that judging needs of a finished sweep.
-spec fn Sweep.can_be_judged(self) -> Bool {
-  @maps_agree()
-    and @anchors_come_first()
-    and @queue.allows(SpecMap.of(@setbacks))
-    and (every id, tick in @ticks {
-      @queue.get(id) is some(command)
-        and @delay(id) is some(delay)
-        and @round().wanted(id) is some(wanted)
-        and wanted <= tick <= wanted - delay + command.slack
-    })
-    and every id: Id<T> {
-      if @round().has_failed(id)
-          and @round().wanted(id) is some(wanted)
-          and wanted <= Int.max_value() {
-        @holders.has(wanted)
-      }
-    }
-}
-
 spec fn Sweep.anchors_come_first(self) -> Bool {
   every id, tick in @ticks {
-    if next_link(@queue.commands, id) is some(anchor) {
+    if @queue.anchor_of(id) is some(anchor) {
       @ticks.get(anchor) is some(earlier) and earlier < tick
     }
   }
-}
-
-proof fn finished_sweep_can_be_judged<T: Owned>(sweep: Sweep<T>) {
-  require sweep.maps_agree() and sweep.placements_are_sound() and sweep.is_finished()
-  require sweep.queue.allows(SpecMap.of(sweep.setbacks))
-  claim sweep.can_be_judged()
 }
 
 spec fn Round.lists_failures(self, ids: [Id<T>]) -> Bool {
@@ -41,9 +15,9 @@ spec fn Round.lists_failures(self, ids: [Id<T>]) -> Bool {
 }
 
 proof fn failures_are_enough_suspects<T: Owned>(was: Sweep<T>, sweep: Sweep<T>) {
-  require was.is_at_rest() and identical(sweep, Sweep { ..was, suspects: sweep.suspects })
+  require was.is_finished() and identical(sweep, Sweep { ..was, suspects: sweep.suspects })
   require sweep.round().lists_failures(sweep.suspects)
-  claim sweep.is_at_rest()
+  claim sweep.is_finished()
 
   // This step spares a long search.
   prove identical(sweep.round(), was.round())
@@ -144,7 +118,7 @@ proof fn due_setbacks_are_allowed<T: Owned>(
   earlier: [Round<T>],
   due: [SetBack<T>],
 ) {
-  require sweep.can_be_judged() and sweep.round().calls_for(earlier, due)
+  require sweep.is_finished() and sweep.round().calls_for(earlier, due)
   claim every setback in due { sweep.queue.allows_entry(setback) }
 
   prove every head: Id<T> {

@@ -28,7 +28,7 @@ spec fn Sweep.has_inputs_of(self, was: Sweep<T>) -> Bool {
 }
 
 // True if a round is over.
-spec fn Sweep.is_at_rest(self) -> Bool {
+spec fn Sweep.is_finished(self) -> Bool {
   opaque
   @is_sound_before(Int.max_value() + 1) and @files_everyone() and @round().is_possible()
 }

@@ -2,54 +2,6 @@
 
 part of cmdqueue
 
-spec fn Sweep.delay(self, id: Id<T>) -> Int? { delay_of(SpecMap.of(@setbacks), id) }
-
-// The tick that a command is tagged for, before any delay, once its anchor has been placed.
-spec fn tagged_tick<T: Owned>(queue: Queue<T>, ticks: Map<Id<T>, Tick>, id: Id<T>) -> Int? {
-  match try queue.commands.get(id)?.tag {
-    :at(tick) => tick
-    :after(anchor, offset) => (try ticks.get(anchor)) + offset
-  }
-}
-
-spec fn is_taken<T: Owned>(holders: Map<Tick, Id<T>>, first: Int, last: Int) -> Bool {
-  every tick: Tick {
-    if first <= tick <= last { holders.has(tick) }
-  }
-}
-
-spec fn Sweep.is_sound(self) -> Bool {
-  @maps_agree() and @placements_are_sound() and @queue.allows(SpecMap.of(@setbacks))
-}
-
-spec fn Sweep.placements_are_sound(self) -> Bool {
-  every id, tick in @ticks {
-    @queue.commands.get(id) is some(command)
-      and next_link(@queue.commands, id) != id
-      and tagged_tick(@queue, @ticks, id) is some(tagged)
-      and @delay(id) is some(delay)
-      and @queue.horizon <= tagged + delay <= tick <= tagged + command.slack
-      and is_taken(@holders, tagged + delay, tick - 1)
-  }
-}
-
-// True if the command has a tick, or wants none, or has no free one left.
-spec fn Sweep.is_settled(self, id: Id<T>) -> Bool {
-  command = @queue.commands.get(id) else return true
-  tagged = tagged_tick(@queue, @ticks, id) else return true
-  delay = @delay(id) else return true
-  @ticks.has(id) or is_taken(@holders, tagged + delay, tagged + command.slack)
-}
-
-spec fn Sweep.is_finished(self) -> Bool {
-  every id: Id<T> { @is_settled(id) }
-}
-
-proof fn resting_sweep_is_finished<T: Owned>(sweep: Sweep<T>) {
-  require sweep.is_at_rest()
-  claim sweep.is_sound() and sweep.is_finished()
-}
-
 spec fn Sweep.is_listed_by(self, list: [Placed<T>]) -> Bool {
   (every j in 0..list.size {
     every i in 0..j { list[i].tick < list[j].tick }
@@ -71,7 +23,7 @@ spec fn Sweep.is_listed_in_any_order_by(self, list: [Placed<T>]) -> Bool {
 spec fn Sweep.is_reported_by(self, report: [Bumped<T>]) -> Bool {
   (every id: Id<T> {
     report.count(bumped => bumped.id == id) == Int(@queue.commands.has(id) and not @ticks.has(id))
-  }) and every bumped in report { @explains(bumped) }
+  }) and every bumped in report { @round().explains(bumped) }
 }
 
 spec fn Sweep.has_setbacks_of(self, list: [SetBack<T>]) -> Bool {
@@ -80,33 +32,58 @@ spec fn Sweep.has_setbacks_of(self, list: [SetBack<T>]) -> Bool {
   }
 }
 
-spec fn Sweep.explains(self, bumped: Bumped<T>) -> Bool {
+spec fn Round.explains(self, bumped: Bumped<T>) -> Bool {
   command = @queue.get(bumped.id) else return false
-  delay = @delay(bumped.id)
-    else return identical(bumped.payload, command.payload) and bumped.reason is :withdrawn
-  identical(bumped.payload, command.payload) and match bumped.reason {
-    :no_free_tick(tick, holder) => tagged_tick(@queue, @ticks, bumped.id) is some(tagged)
-      and tagged + delay == tick
-      and @holders.get(tick) == holder
-      and is_taken(@holders, tick, tagged + command.slack)
-    :anchor_bumped(id) => command.tag is :after(anchor, _)
-      and anchor == id
-      and @queue.commands.has(id)
-      and not @ticks.has(id)
-    :anchor_deleted => command.tag is :after(anchor, _) and not @queue.commands.has(anchor)
-    :past_end_of_clock =>
-      tagged_tick(@queue, @ticks, bumped.id) is some(tagged) and tagged + delay > Int.max_value()
-    :withdrawn => false
+  identical(bumped.payload, command.payload)
+    and (bumped.reason is :withdrawn) == (delay_of(@setbacks, bumped.id) is none)
+    and match bumped.reason {
+      :no_free_tick(_, _) | :past_end_of_clock => @failed_for(bumped.id, bumped.reason)
+      :anchor_bumped(anchor) => @queue.anchor_of(bumped.id) == anchor
+        and @queue.commands.has(anchor)
+        and not @ticks.has(anchor)
+      :anchor_deleted =>
+        @queue.anchor_of(bumped.id) is some(anchor) and not @queue.commands.has(anchor)
+      :withdrawn => true
+    }
+}
+
+// No tick is wasted, so each one that a command passed over is taken. One at an offset of 0 can't
+// bid for the tick that it wants, but its anchor has that.
+proof fn passed_tick_is_taken<T: Owned>(sweep: Sweep<T>, id: Id<T>, tick: Tick) {
+  require sweep.is_finished() and is_on_the_clock(tick)
+
+  spec round = sweep.round()
+  spec is_passed = round.wanted(id) is some(wanted)
+    and round.last(id) is some(last)
+    and wanted <= tick <= min(last, round.time(id) - 1)
+  claim if is_passed { sweep.holders.has(tick) }
+
+  prove sweep.maps_agree() and round.is_possible_before(tick + 1)
+  prove if is_passed {
+    round.contest(tick).bid(id) is not none
+      or (sweep.queue.anchor_of(id) is some(anchor) and round.ticks.get(anchor) == tick)
   }
 }
 
-proof fn taken_is_full<T: Owned>(sweep: Sweep<T>, timeline: Timeline<T>, first: Int, last: Int) {
-  require sweep.is_listed_by(timeline.placed)
-  claim if is_taken(sweep.holders, first, last) { timeline.is_full(first, last) }
+proof fn passed_ticks_are_listed<T: Owned>(sweep: Sweep<T>, timeline: Timeline<T>, id: Id<T>) {
+  require sweep.is_finished() and sweep.is_listed_by(timeline.placed)
+
+  spec round = sweep.round()
+  claim if round.wanted(id) is some(wanted) and round.last(id) is some(last) {
+    timeline.is_full(wanted, min(last, round.time(id) - 1))
+  }
+
+  if round.wanted(id) is some(wanted) and round.last(id) is some(last) {
+    prove every tick: Tick {
+      if wanted <= tick <= min(last, round.time(id) - 1) { sweep.holders.has(tick) }
+    } by {
+      passed_tick_is_taken(sweep, id, tick)
+    }
+  }
 }
 
 proof fn placements_obey_tags<T: Owned>(sweep: Sweep<T>, timeline: Timeline<T>) {
-  require sweep.is_sound() and sweep.is_listed_by(timeline.placed)
+  require sweep.is_finished() and sweep.is_listed_by(timeline.placed)
   require sweep.has_setbacks_of(timeline.set_back)
   claim every placed in timeline.placed {
     sweep.queue.get(placed.id) is some(command)
@@ -127,17 +104,17 @@ proof fn placement_obeys_tag<T: Owned>(
   id: Id<T>,
   tick: Tick,
 ) {
-  require sweep.is_sound() and sweep.is_listed_by(timeline.placed) and sweep.ticks.get(id) == tick
+  require sweep.is_finished()
+    and sweep.is_listed_by(timeline.placed)
+    and sweep.ticks.get(id) == tick
   require sweep.has_setbacks_of(timeline.set_back)
   claim sweep.queue.get(id) is some(command) and timeline.obeys_tag(id, command, tick)
 
-  if tagged_tick(sweep.queue, sweep.ticks, id) is some(tagged) and sweep.delay(id) is some(delay) {
-    taken_is_full(sweep, timeline, tagged + delay, tick - 1)
-  }
+  passed_ticks_are_listed(sweep, timeline, id)
 }
 
 proof fn reasons_are_true<T: Owned>(sweep: Sweep<T>, timeline: Timeline<T>) {
-  require sweep.maps_agree()
+  require sweep.is_finished()
     and sweep.is_listed_by(timeline.placed)
     and sweep.is_reported_by(timeline.bumped)
     and sweep.has_setbacks_of(timeline.set_back)
@@ -149,11 +126,16 @@ proof fn reasons_are_true<T: Owned>(sweep: Sweep<T>, timeline: Timeline<T>) {
 }
 
 proof fn reason_is_true<T: Owned>(sweep: Sweep<T>, timeline: Timeline<T>, bumped: Bumped<T>) {
-  require sweep.maps_agree()
+  require sweep.is_finished()
     and sweep.is_listed_by(timeline.placed)
     and sweep.is_reported_by(timeline.bumped)
     and sweep.has_setbacks_of(timeline.set_back)
-    and sweep.explains(bumped)
+    and sweep.round().explains(bumped)
+    and not sweep.ticks.has(bumped.id)
   claim sweep.queue.get(bumped.id) is some(command)
     and timeline.bears_out(bumped, command, sweep.queue)
+
+  prove sweep.maps_agree()
+
+  passed_ticks_are_listed(sweep, timeline, bumped.id)
 }
