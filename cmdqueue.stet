@@ -4,8 +4,8 @@
 pub module
 
 part resolve, activities, sweep, changes, contest, rounds
-part proofs/chains, proofs/sweep_invariants, proofs/sweep_contests, proofs/sweep_progress
-part proofs/sweep_results, proofs/judging
+part proofs/chains, proofs/sweep_invariants, proofs/noted_changes, proofs/contenders
+part proofs/sweep_contests, proofs/sweep_progress, proofs/sweep_results, proofs/judging
 
 // An importer's release proves each guard again for its own payload type, and refuses one that it
 // can't prove. It can't count on this package's longer claims, so a guard that would rest on those

@@ -113,7 +113,7 @@ fn Sweep.run<T: Owned, E>(
   proof ready_is_at_the_horizon(self, cursor, before)
   while @begin_visit(edit cursor, before) is some(visit) {
     // Earlier ticks are given out, later ones are as `before` left them, and each change is noted.
-    invariant @is_at(cursor, before) and @has_inputs_of(old self)
+    invariant @is_between_visits(cursor, before) and @has_inputs_of(old self)
     invariant asked_only_about_rivals(@round(), cursor.end() - 1)
     invariant every answers: Answers<T> {
       if were_given(answers) and before.is_decided_by(answers) {
@@ -134,7 +134,7 @@ fn Sweep.run<T: Owned, E>(
 // Moves on to the next tick that needs a visit, and finds who competes for it. Returns none if the
 // round is over.
 fn Sweep.begin_visit(edit self, edit cursor: Cursor<T>, before: ProofOnly<Round<T>>) -> Visit<T>? {
-  proved require @is_at(cursor, before)
+  proved require @is_between_visits(cursor, before)
   claim never panics
   claim identical(self, Sweep { ..old self, changes: @changes, losers: @losers })
   claim if result is some(visit) {
@@ -172,10 +172,10 @@ fn Sweep.begin_visit(edit self, edit cursor: Cursor<T>, before: ProofOnly<Round<
 
 // Returns the next tick whose contest may differ from the last round's.
 fn Sweep.next_tick(self, cursor: Cursor<T>, before: ProofOnly<Round<T>>) -> Tick? {
-  proved require @is_at(cursor, before)
+  proved require @is_between_visits(cursor, before)
   claim if result is some(tick) {
     tick >= cursor.end()
-      and @has_reached(tick, before)
+      and @is_swept_to(tick, before)
       and @round().is_waited_by(tick, cursor.waiting)
   } else {
     @is_finished()
@@ -220,7 +220,9 @@ fn Sweep.end_visit(
   }
 
   claim never panics
-  claim @has_inputs_of(old self) and @is_at(cursor, before) and cursor.end() == (old visit).tick + 1
+  claim @has_inputs_of(old self)
+    and @is_between_visits(cursor, before)
+    and cursor.end() == (old visit).tick + 1
   claim agree_before((old self).round(), @round(), (old visit).tick)
   claim every answers: Answers<T> {
     if (old self).round().is_decided_before((old visit).tick, answers)
@@ -238,7 +240,7 @@ fn Sweep.end_visit(
   winner = @take_winner(visit, position, edit cursor)
   @award(tick, winner)
   spec awarded = self
-  proof award_keeps_the_files(was, awarded, tick, visit.ids)
+  proof award_hides_nobody(was, awarded, tick, visit.ids)
   losers = @record_losers(tick, take visit.ids)
   proof steps_make_a_visit(was, awarded, self, tick)
   proof visit_reaches_further(was, self, before, tick)
@@ -279,11 +281,11 @@ fn Sweep.take_winner(self, visit: Visit<T>, position: Size?, edit cursor: Cursor
 
 // Returns all who may want this tick: those who did at its last visit, and those that have changed.
 fn Sweep.reopen(edit self, tick: Tick) -> List<Id<T>> {
-  proved require @is_sound_before(tick) and @files_everyone()
+  proved require @is_sound_before(tick) and @can_find_everyone()
   claim identical(self, Sweep { ..old self, changes: @changes, losers: @losers })
   claim never panics
   claim @can_note_from(tick) and @keeps_changes_after(tick, old self)
-  claim @files_everyone_but(tick, result) and @queue.is_oldest_first(result)
+  claim @can_find_everyone_during(tick, result) and @queue.is_oldest_first(result)
   claim every id: Id<T> { @round().wanted(id) != tick or result.has(id) }
 
   var ids = @losers.swap_remove(tick) else []
@@ -314,10 +316,10 @@ fn Sweep.tagged_for(self, tick: Tick, ids: [Id<T>]) -> List<Contender<T>> {
 // Returns those that want this tick and haven't been given it, and keeps them for its next visit.
 // They're among `ids`, unless they hang off its new holder at an offset of 0.
 fn Sweep.record_losers(edit self, tick: Tick, take ids: List<Id<T>>) -> List<Contender<T>> {
-  proved require @keeps_changes_from(tick) and @files_everyone_but(tick, ids)
+  proved require @keeps_changes_from(tick) and @can_find_everyone_during(tick, ids)
   claim identical(self, Sweep { ..old self, changes: @changes, losers: @losers })
   claim never panics
-  claim @keeps_changes_after(tick, old self) and @files_everyone()
+  claim @keeps_changes_after(tick, old self) and @can_find_everyone()
   claim @round().is_lost_by(tick, @holders.get(tick), result)
 
   @call_up(tick, edit ids)

@@ -1,4 +1,25 @@
 // What's true of a sweep between any two of its steps. None of this is compiled.
+//
+// The proofs see a sweep as the Round of rounds.stet that it holds so far, `@round()`. `before` is
+// always the last round, and `end` is the first tick that this one hasn't reached. Each round takes
+// the sweep through four states:
+//
+//   is_ready_after     before `run`, with the new setbacks recorded
+//   is_between_visits  each time round the loop in `run`
+//   is_visiting        from `begin_visit` to `end_visit`, while the lookup is asked
+//   is_finished        after `run`, and all that judging the round or listing its timeline needs
+//
+// The middle two each say that the cursor's lists are right (contenders.stet), and that the sweep
+// itself `is_swept_to` the cursor, or `is_open_at` the tick that's being visited. Those come to:
+//
+//   is_sound_before     the earlier ticks are given out by the rules
+//   is_unvisited_from   the later ones are as `before` left them
+//   notes_what_differs  no tick that needs a visit will be skipped (noted_changes.stet)
+//   can_find_everyone   no visit will miss a command (noted_changes.stet)
+//
+// sweep_progress.stet shows that each step leads to the next state, and sweep_contests.stet that
+// the right command wins each tick. From `is_finished`, judging.stet gets the next setbacks, and
+// sweep_results.stet the timeline.
 
 part of cmdqueue
 
@@ -20,17 +41,17 @@ spec fn Round.of_nothing() -> Round<T> {
   }
 }
 
+// The first tick that the round hasn't reached, which may be just past the end of the clock.
+spec fn Cursor.end(self) -> Int {
+  if @tick is some(tick) { tick } else { Int.max_value() + 1 }
+}
+
+// True if what a round only reads is as it was.
 spec fn Sweep.has_inputs_of(self, was: Sweep<T>) -> Bool {
   identical(@queue, was.queue)
     and identical(@followers, was.followers)
     and identical(@setbacks, was.setbacks)
     and identical(@times_delayed, was.times_delayed)
-}
-
-// True if a round is over.
-spec fn Sweep.is_finished(self) -> Bool {
-  opaque
-  @is_sound_before(Int.max_value() + 1) and @files_everyone() and @round().is_possible()
 }
 
 // True if a round can start, and `before` is the last one.
@@ -39,21 +60,17 @@ spec fn Sweep.is_ready_after(self, before: Round<T>) -> Bool {
   @can_note_from(@queue.horizon)
     and @queue.allows(SpecMap.of(@setbacks))
     and @maps_agree()
-    and @files_everyone()
+    and @can_find_everyone()
     and before.is_possible()
     and before.is_quiet_at(@queue.horizon)
     and (every id: Id<T> { @ticks.get(id) == before.ticks.get(id) })
     and @notes_what_differs(before, @queue.horizon)
 }
 
-spec fn Cursor.end(self) -> Int {
-  if @tick is some(tick) { tick } else { Int.max_value() + 1 }
-}
-
 // True between two visits.
-spec fn Sweep.is_at(self, cursor: Cursor<T>, before: Round<T>) -> Bool {
+spec fn Sweep.is_between_visits(self, cursor: Cursor<T>, before: Round<T>) -> Bool {
   opaque
-  @has_reached(cursor.end(), before)
+  @is_swept_to(cursor.end(), before)
     and @round().is_waited_by(cursor.end(), cursor.waiting)
     and if cursor.is_quiet {
       cursor.waiting.is_empty() and before.is_quiet_at(cursor.end())
@@ -63,20 +80,29 @@ spec fn Sweep.is_at(self, cursor: Cursor<T>, before: Round<T>) -> Bool {
 // True while a visit waits for the lookup's answers.
 spec fn Sweep.is_visiting(self, visit: Visit<T>, cursor: Cursor<T>, before: Round<T>) -> Bool {
   opaque
-  @has_reopened(visit.tick, before)
-    and @files_everyone_but(visit.tick, visit.ids)
+  @is_open_at(visit.tick, before)
+    and @can_find_everyone_during(visit.tick, visit.ids)
     and @round().is_waited_by(visit.tick, cursor.waiting)
     and @round().is_tagged_by(visit.tick, visit.tagged)
 }
 
-spec fn Sweep.has_reached(self, end: Int, before: Round<T>) -> Bool {
+// True if a round is over.
+spec fn Sweep.is_finished(self) -> Bool {
+  opaque
+  @is_sound_before(Int.max_value() + 1) and @can_find_everyone() and @round().is_possible()
+}
+
+// True if the round has dealt with each tick before `end`, and hasn't touched the rest.
+spec fn Sweep.is_swept_to(self, end: Int, before: Round<T>) -> Bool {
   @is_sound_before(end)
-    and @files_everyone()
+    and @can_find_everyone()
     and @is_unvisited_from(end, before)
     and @notes_what_differs(before, end)
 }
 
-spec fn Sweep.has_reopened(self, tick: Tick, before: Round<T>) -> Bool {
+// The same, once a visit has taken this tick's changes and losers out of the sweep. It holds them
+// itself, so only `is_visiting` can say that everyone can be found.
+spec fn Sweep.is_open_at(self, tick: Tick, before: Round<T>) -> Bool {
   @is_sound_before(tick)
     and @is_unvisited_from(tick, before)
     and @notes_what_differs(before, tick + 1)
@@ -91,6 +117,8 @@ spec fn Sweep.is_unvisited_from(self, end: Int, before: Round<T>) -> Bool {
     and every id, tick in before.ticks { tick < end or @holders.get(tick) == id }
 }
 
+// True if each command that this round hasn't placed yet has the tick that `before` gave it, or
+// none if that tick has been passed.
 spec fn Round.follows_from(self, end: Int, before: Round<T>) -> Bool {
   every id: Id<T> {
     @time(id) < end
@@ -98,6 +126,8 @@ spec fn Round.follows_from(self, end: Int, before: Round<T>) -> Bool {
   }
 }
 
+// True if the ticks before `end` are given out as some lookup could have, and the sweep's own
+// records are in order.
 spec fn Sweep.is_sound_before(self, end: Int) -> Bool {
   opaque
   @can_note_from(end)
@@ -106,6 +136,7 @@ spec fn Sweep.is_sound_before(self, end: Int) -> Bool {
     and @round().is_possible_before(end)
 }
 
+// These two are `is_possible` and `is_decided_by`, for just the ticks before `end`.
 spec fn Round.is_possible_before(self, end: Int) -> Bool {
   (every id, tick in @ticks { tick >= end or @contest(tick).bid(id) is not none })
     and every tick: Tick {
@@ -126,109 +157,11 @@ spec fn Round.keeps_the_horizon(self) -> Bool {
 
 spec fn Sweep.maps_agree(self) -> Bool { @maps_agree_before(Int.max_value() + 1) }
 
+// True if `ticks` and `holders` say the same, except that a command which has won a tick before
+// `end` may still be the holder of a later one.
 spec fn Sweep.maps_agree_before(self, end: Int) -> Bool {
   (every id, tick in @ticks { @holders.get(tick) == id })
     and every tick, id in @holders { @ticks.get(id) == tick or @round().time(id) < end <= tick }
-}
-
-// All that's needed to note changes at `end` or later.
-spec fn Sweep.can_note_from(self, end: Int) -> Bool {
-  opaque
-  end >= @queue.horizon
-    and @round().keeps_the_horizon()
-    and @queue.has_followers(@followers)
-    and @keeps_changes_from(end)
-    and @queue.are_essential(@suspects)
-    and every id: Id<T> { not @round().has_failed(id) or @suspects.has(id) }
-}
-
-spec fn Queue.has_followers(self, followers: Map<Id<T>, List<Id<T>>>) -> Bool {
-  (every anchor, ids in followers {
-    every id in ids { @anchor_of(id) == anchor }
-  })
-    and every id: Id<T> {
-      if @anchor_of(id) is some(anchor) { followers.get(anchor) is some(ids) and ids.has(id) }
-    }
-}
-
-spec fn Queue.has_all(self, ids: [Id<T>]) -> Bool {
-  every id in ids { @commands.has(id) }
-}
-
-spec fn Queue.are_essential(self, ids: [Id<T>]) -> Bool {
-  every id in ids { @is_essential(id) }
-}
-
-spec fn Sweep.keeps_changes_from(self, end: Int) -> Bool {
-  is_heap(@changes.items(), is_earlier)
-    and every change in @changes.items() { change.tick >= end and @queue.commands.has(change.id) }
-}
-
-// True if the changes at this tick are gone, and the later ones that `was` had aren't.
-spec fn Sweep.keeps_changes_after(self, tick: Tick, was: Sweep<T>) -> Bool {
-  @keeps_changes_from(tick + 1)
-    and every change in was.changes.items() { change.tick == tick or @changes.items().has(change) }
-}
-
-// True if there's a change for the command at this tick, or the clock has no such tick.
-spec fn Sweep.has_noted(self, id: Id<T>, wanted: Int?) -> Bool {
-  tick = wanted else return true
-  tick > Int.max_value()
-    or any change in @changes.items() { change.tick == tick and change.id == id }
-}
-
-// A visit to the tick that a command wants would find it.
-spec fn Sweep.files_everyone(self) -> Bool {
-  (every _, ids in @losers { @queue.has_all(ids) }) and every id: Id<T> {
-    if @round().wanted(id) is some(tick) and tick <= Int.max_value() {
-      @has_noted(id, tick) or @is_filed_under(id, tick)
-    }
-  }
-}
-
-// The same, while this tick is being visited and `ids` has what was filed under it.
-spec fn Sweep.files_everyone_but(self, visited: Tick, ids: [Id<T>]) -> Bool {
-  @queue.has_all(ids)
-    and (every _, losers in @losers { @queue.has_all(losers) })
-    and every id: Id<T> {
-      if @round().wanted(id) is some(tick) and tick <= Int.max_value() {
-        @has_noted(id, tick)
-          or if tick == visited { ids.has(id) } else { @is_filed_under(id, tick) }
-      }
-    }
-}
-
-spec fn Sweep.is_filed_under(self, id: Id<T>, tick: Tick) -> Bool {
-  @holders.get(tick) == id or (@losers.get(tick) is some(ids) and ids.has(id))
-}
-
-// True if the command could take the same ticks in both rounds.
-spec fn Round.tags_alike(self, other: Round<T>, id: Id<T>) -> Bool {
-  identical(@queue, other.queue)
-    and @wanted(id) == other.wanted(id)
-    and delay_of(@setbacks, id) == delay_of(other.setbacks, id)
-}
-
-// Where a tag has changed since `before`, the old tick and the new one are each noted or passed.
-spec fn Sweep.notes_what_differs(self, before: Round<T>, end: Int) -> Bool {
-  opaque
-  every id: Id<T> {
-    @round().tags_alike(before, id)
-      or (@covers(id, before.wanted(id), end) and @covers(id, @round().wanted(id), end))
-  }
-}
-
-spec fn Sweep.covers(self, id: Id<T>, wanted: Int?, end: Int) -> Bool {
-  @has_noted(id, wanted) or (wanted is some(tick) and tick < end)
-}
-
-// True if no change has been dropped since `was`, and each new one has been noted.
-spec fn Sweep.has_noted_changes_since(self, was: Sweep<T>) -> Bool {
-  opaque
-  (every change in was.changes.items() { @changes.items().has(change) }) and every id: Id<T> {
-    @round().tags_alike(was.round(), id)
-      or (@has_noted(id, was.round().wanted(id)) and @has_noted(id, @round().wanted(id)))
-  }
 }
 
 // True if the timeline is that of `was`, but for who has this tick.
@@ -267,84 +200,7 @@ spec fn Sweep.is_visit_of(self, was: Sweep<T>, tick: Tick) -> Bool {
   @is_award_of(was, tick)
     and was.round().may_award(tick, @holders.get(tick))
     and @can_note_from(tick + 1)
-    and @files_everyone()
+    and @can_find_everyone()
     and @notes_what_differs(was.round(), tick + 1)
     and @keeps_changes_after(tick, was)
-}
-
-// The last tick that a command's slack reaches.
-spec fn Round.last(self, id: Id<T>) -> Int? {
-  (try @wanted(id)) - (try delay_of(@setbacks, id)) + (try @queue.get(id)?.slack)
-}
-
-spec fn Contender.is_sound(self, round: Round<T>) -> Bool {
-  round.wanted(@id) == @wanted
-    and round.last(@id) is some(last)
-    and @last == min(last, Int.max_value())
-}
-
-spec fn Round.is_in_tie_order(self, contenders: [Contender<T>]) -> Bool {
-  every j in 0..contenders.size {
-    every i in 0..j { @is_ahead(contenders[i], contenders[j]) }
-  }
-}
-
-spec fn Round.is_ahead(self, a: Contender<T>, b: Contender<T>) -> Bool {
-  a.wanted < b.wanted or (a.wanted == b.wanted and @queue.is_older(a.id, b.id))
-}
-
-// True if the command wanted an earlier tick, and could still take this one.
-spec fn Round.is_waiting(self, id: Id<T>, tick: Int) -> Bool {
-  @wanted(id) is some(wanted)
-    and @last(id) is some(last)
-    and wanted < tick <= min(min(last, Int.max_value()), @time(id))
-}
-
-spec fn Round.is_quiet_at(self, tick: Int) -> Bool {
-  every id: Id<T> { not @is_waiting(id, tick) }
-}
-
-spec fn Round.is_waited_by(self, tick: Int, waiting: [Contender<T>]) -> Bool {
-  @is_left_waiting(tick, none, waiting)
-}
-
-// True if the list has all who are waiting at this tick, apart from its winner.
-spec fn Round.is_left_waiting(self, tick: Int, winner: Id<T>?, waiting: [Contender<T>]) -> Bool {
-  @is_in_tie_order(waiting)
-    and (every contender in waiting {
-      contender.is_sound(self)
-        and contender.wanted < tick <= @time(contender.id)
-        and winner != contender.id
-    })
-    and every id: Id<T> {
-      if @is_waiting(id, tick) and winner != id {
-        any contender in waiting { contender.id == id }
-      }
-    }
-}
-
-// True if the list has just those who are tagged for this tick and could take it.
-spec fn Round.is_tagged_by(self, tick: Tick, tagged: [Contender<T>]) -> Bool {
-  @is_in_tie_order(tagged)
-    and (every contender in tagged {
-      contender.wanted == tick and @contest(tick).bid(contender.id) == tick
-    })
-    and every id: Id<T> {
-      if @contest(tick).bid(id) == tick {
-        any contender in tagged { contender.id == id }
-      }
-    }
-}
-
-// True if the list has just those who want this tick, apart from its winner.
-spec fn Round.is_lost_by(self, tick: Tick, winner: Id<T>?, losers: [Contender<T>]) -> Bool {
-  @is_in_tie_order(losers)
-    and (every loser in losers {
-      loser.is_sound(self) and loser.wanted == tick and winner != loser.id
-    })
-    and every id: Id<T> {
-      if @wanted(id) == tick and winner != id {
-        any loser in losers { loser.id == id }
-      }
-    }
 }

@@ -7,10 +7,10 @@ proof fn ready_is_at_the_horizon<T: Owned>(sweep: Sweep<T>, cursor: Cursor<T>, b
   require sweep.is_ready_after(before)
     and cursor.tick == sweep.queue.horizon
     and cursor.waiting.is_empty()
-  claim sweep.is_at(cursor, before)
+  claim sweep.is_between_visits(cursor, before)
   claim every answers: Answers<T> { sweep.round().is_decided_before(cursor.end(), answers) }
 
-  prove sweep.has_reached(sweep.queue.horizon, before)
+  prove sweep.is_swept_to(sweep.queue.horizon, before)
   prove sweep.round().is_quiet_at(sweep.queue.horizon)
 }
 
@@ -20,16 +20,16 @@ proof fn reopening_begins_a_visit<T: Owned>(
   before: Round<T>,
   tick: Tick,
 ) {
-  require was.has_reached(tick, before)
+  require was.is_swept_to(tick, before)
     and identical(sweep, Sweep { ..was, changes: sweep.changes, losers: sweep.losers })
   require sweep.can_note_from(tick) and sweep.keeps_changes_after(tick, was)
-  claim sweep.has_reopened(tick, before)
+  claim sweep.is_open_at(tick, before)
 }
 
 // From `end` to `next`, no tag has changed and nobody is waiting at the start. So each contest is
 // the one that the last round held.
 proof fn quiet_ticks_stand<T: Owned>(sweep: Sweep<T>, before: Round<T>, end: Int, next: Int) {
-  require sweep.has_reached(end, before)
+  require sweep.is_swept_to(end, before)
     and sweep.round().is_quiet_at(end)
     and before.is_quiet_at(end)
   require is_on_the_clock(end)
@@ -38,7 +38,7 @@ proof fn quiet_ticks_stand<T: Owned>(sweep: Sweep<T>, before: Round<T>, end: Int
   require next == end or next > Int.max_value() or not sweep.holders.has(next - 1)
 
   spec round = sweep.round()
-  claim sweep.has_reached(next, before) and round.is_quiet_at(next)
+  claim sweep.is_swept_to(next, before) and round.is_quiet_at(next)
   claim every answers: Answers<T> {
     if before.is_decided_by(answers) and round.is_decided_before(end, answers) {
       round.is_decided_before(next, answers)
@@ -110,11 +110,11 @@ proof fn empty_tick_leaves_quiet<T: Owned>(round: Round<T>, tick: Tick) {
   claim round.is_quiet_at(tick + 1)
 }
 
-proof fn award_keeps_the_files<T: Owned>(was: Sweep<T>, sweep: Sweep<T>, tick: Tick, ids: [Id<T>]) {
-  require was.files_everyone_but(tick, ids) and identical(sweep.losers, was.losers)
+proof fn award_hides_nobody<T: Owned>(was: Sweep<T>, sweep: Sweep<T>, tick: Tick, ids: [Id<T>]) {
+  require was.can_find_everyone_during(tick, ids) and identical(sweep.losers, was.losers)
   require identical(sweep.queue, was.queue)
   require sweep.has_noted_changes_since(was) and sweep.is_award_of(was, tick)
-  claim sweep.files_everyone_but(tick, ids)
+  claim sweep.can_find_everyone_during(tick, ids)
 }
 
 proof fn steps_make_a_visit<T: Owned>(
@@ -130,7 +130,7 @@ proof fn steps_make_a_visit<T: Owned>(
   require identical(sweep.round(), awarded.round()) and identical(sweep.holders, awarded.holders)
   require identical(sweep.followers, awarded.followers)
     and identical(sweep.suspects, awarded.suspects)
-  require sweep.keeps_changes_after(tick, awarded) and sweep.files_everyone()
+  require sweep.keeps_changes_after(tick, awarded) and sweep.can_find_everyone()
   claim sweep.is_visit_of(was, tick)
 }
 
@@ -169,10 +169,10 @@ proof fn visit_reaches_further<T: Owned>(
   tick: Tick,
 ) {
   require is_on_the_clock(tick)
-  require was.has_reopened(tick, before) and sweep.is_visit_of(was, tick)
+  require was.is_open_at(tick, before) and sweep.is_visit_of(was, tick)
 
   spec winner = copy sweep.holders.get(tick)
-  claim sweep.has_reached(tick + 1, before)
+  claim sweep.is_swept_to(tick + 1, before)
   claim sweep.round().is_award_of(was.round(), tick, winner) and was.round().may_award(tick, winner)
   claim was.holders.has(tick) or before.is_quiet_at(tick + 1)
 
@@ -227,5 +227,5 @@ proof fn noted_changes_keep_it_ready<T: Owned>(was: Sweep<T>, sweep: Sweep<T>, b
   require identical(sweep.queue, was.queue)
     and identical(sweep.holders, was.holders)
     and identical(sweep.losers, was.losers)
-  claim sweep.files_everyone() and sweep.notes_what_differs(before, sweep.queue.horizon)
+  claim sweep.can_find_everyone() and sweep.notes_what_differs(before, sweep.queue.horizon)
 }
