@@ -147,12 +147,13 @@ fn Sweep.prepare_next_round<T: Owned + Copy>(
   earlier: ProofOnly<Rounds<T>>,
 ) {
   proved require @is_finished() and @round().lists_failures(failed) and not failed.is_empty()
-  proved require counts_the_delays(@times_delayed, earlier.list, SpecMap.of(@setbacks))
+  proved require @comes_after(earlier.list)
 
   spec round = (old self).round()
   claim never panics
-  claim round.leads_to(earlier.list, SpecMap.of(@setbacks)) and @is_ready_after(round)
-  claim counts_the_delays(@times_delayed, earlier.list + [round], SpecMap.of(@setbacks))
+  claim @is_ready_after(round) and @comes_after(earlier.list + [round])
+  claim @queue.setbacks_left(earlier.list + [round], SpecMap.of(@setbacks))
+    < @queue.setbacks_left(earlier.list, round.setbacks)
 
   due = @due_setbacks(failed, earlier)
   proof due_setbacks_are_allowed(self, earlier.list, due)
@@ -182,6 +183,10 @@ fn Sweep.prepare_next_round<T: Owned + Copy>(
 
     @set_back(setback, proof_only(round))
   }
+
+  prove round.leads_to(earlier.list, SpecMap.of(@setbacks))
+  proof one_more_round(earlier.list, round, SpecMap.of(@setbacks))
+  proof setbacks_run_out(earlier.list, round, SpecMap.of(@setbacks))
 }
 
 // Records a setback, and has the next round visit the tick that the head leaves and the one it

@@ -122,13 +122,14 @@ pub fn Queue.resolve<T: Owned + Copy, E>(
     }
   }
 
+  // The claims about the lookup cover its calls in every round, and only this loop sees them all.
+  // So the proof keeps the `earlier` rounds here, with the last of them as `before`.
   var sweep = Sweep.new(self)
   spec var earlier = Rounds<T> { list: [] }
   spec var before = Round<T>.of_nothing()
   loop {
     invariant identical(sweep.queue, self) and sweep.is_ready_after(before)
-    invariant @goes_through(earlier.list, SpecMap.of(sweep.setbacks))
-    invariant counts_the_delays(sweep.times_delayed, earlier.list, SpecMap.of(sweep.setbacks))
+    invariant sweep.comes_after(earlier.list)
     invariant follow_the_lookup(earlier.list) and account_for_the_questions(earlier.list)
     invariant every answers: Answers<T> {
       if were_given(answers) { before.is_decided_by(answers) }
@@ -138,35 +139,37 @@ pub fn Queue.resolve<T: Owned + Copy, E>(
 
     sweep.run(proof_only(before), outranks)
     failed = sweep.failures()
-    if failed.is_empty() {
-      timeline = Timeline {
-        placed: sweep.placed(),
-        bumped: sweep.bumped(),
-        set_back: sweep.listed_setbacks(),
-      }
-
-      proof placements_obey_tags(sweep, timeline)
-      proof reasons_are_true(sweep, timeline)
-      proof timeline_has_the_ticks(sweep, timeline)
-      proof rivals_stay_rivals(sweep.round(), timeline.round(self), Int.max_value())
-      proof like_rounds_are_possible(sweep.round(), timeline.round(self))
-      proof same_ticks_same_wins(sweep.round(), timeline.round(self))
-      proof same_setbacks_same_rounds(
-        self,
-        earlier.list,
-        SpecMap.of(sweep.setbacks),
-        setbacks_of(timeline.set_back),
-      )
-      prove account_for_the_questions(earlier.list + [timeline.round(self)])
-      return timeline
-    }
+    if failed.is_empty() { return sweep.timeline(proof_only(earlier)) }
 
     spec before = sweep.round()
     sweep.prepare_next_round(failed, proof_only(earlier))
-    proof setbacks_run_out(earlier.list, before, SpecMap.of(sweep.setbacks))
-    proof one_more_round(earlier.list, before, SpecMap.of(sweep.setbacks))
     spec earlier = Rounds { list: earlier.list + [before] }
   }
+}
+
+// Lists the round that the sweep has just finished.
+fn Sweep.timeline<T: Owned + Copy>(self, earlier: ProofOnly<Rounds<T>>) -> Timeline<T> {
+  proved require @is_finished() and @comes_after(earlier.list)
+  claim never panics
+  claim @is_listed_by(result.placed) and @is_reported_by(result.bumped)
+  claim @queue.is_oldest_first(result.bumped.map(each => each.id))
+    and @queue.is_oldest_first(result.set_back.map(each => each.id))
+  claim every placed in result.placed {
+    @queue.get(placed.id) is some(command) and result.obeys_tag(placed.id, command, placed.tick)
+  }
+
+  claim every bumped in result.bumped {
+    @queue.get(bumped.id) is some(command) and result.bears_out(bumped, command, @queue)
+  }
+
+  claim result.round(@queue).stands_for(@round())
+  claim @queue.goes_through(earlier.list, setbacks_of(result.set_back))
+
+  timeline = Timeline { placed: @placed(), bumped: @bumped(), set_back: @listed_setbacks() }
+  proof placements_obey_tags(self, timeline)
+  proof reasons_are_true(self, timeline)
+  proof timeline_stands_for_the_round(self, timeline, earlier.list)
+  timeline
 }
 
 fn Sweep.listed_setbacks<T: Owned + Copy>(self) -> List<SetBack<T>> {

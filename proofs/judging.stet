@@ -87,6 +87,12 @@ proof fn nearest_tells_unsettled<T: Owned>(round: Round<T>, id: Id<T>, judged: I
   if round.placed_anchor(id) is some(anchor) { nearest_tells_unsettled(round, anchor, judged) }
 }
 
+// True if these rounds led to the sweep's setbacks, and to its count of each head's delays.
+spec fn Sweep.comes_after(self, earlier: [Round<T>]) -> Bool {
+  @queue.goes_through(earlier, SpecMap.of(@setbacks))
+    and counts_the_delays(@times_delayed, earlier, SpecMap.of(@setbacks))
+}
+
 spec fn counts_the_delays<T: Owned>(
   delays: Map<Id<T>, Int>,
   rounds: [Round<T>],

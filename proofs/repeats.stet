@@ -3,7 +3,7 @@
 part of proved
 
 // True if the two sides have placed the same commands at the same ticks, before `tick`.
-spec fn agree_before(
+spec fn have_same_ticks_before(
   twins: Twins,
   a: SpecMap<Id<Text>, Tick>,
   b: SpecMap<Id<Text>, Tick>,
@@ -38,7 +38,7 @@ spec fn are_twin_contests(twins: Twins, a: Contest<Text>, b: Contest<Text>) -> B
     and have_same_delays(twins, a.setbacks, b.setbacks)
     and (every id, _ in a.ticks { twins.a.get(id) is not none })
     and (every id, _ in b.ticks { twins.b.get(id) is not none })
-    and agree_before(twins, a.ticks, b.ticks, a.tick)
+    and have_same_ticks_before(twins, a.ticks, b.ticks, a.tick)
 }
 
 proof fn twins_bid_alike(twins: Twins, a: Contest<Text>, b: Contest<Text>) {
@@ -138,7 +138,7 @@ proof fn ticks_agree(
     and have_same_delays(twins, a.setbacks, b.setbacks)
   require is_decided(a, answers) and is_decided(b, answers)
   decreases end - int_min
-  claim agree_before(twins, a.ticks, b.ticks, end)
+  claim have_same_ticks_before(twins, a.ticks, b.ticks, end)
 
   if end > int_min {
     ticks_agree(twins, a, b, answers, end - 1)

@@ -103,32 +103,6 @@ proof fn wins_stand<T: Owned>(before: Round<T>, after: Round<T>, last: Tick) {
   }
 }
 
-// True if the rounds differ at most in the order of their maps.
-spec fn Round.is_like(self, other: Round<T>) -> Bool {
-  identical(@queue, other.queue)
-    and (every id: Id<T> { identical(@setbacks.get(id), other.setbacks.get(id)) })
-    and every id: Id<T> { @ticks.get(id) == other.ticks.get(id) }
-}
-
-proof fn same_ticks_same_wins<T: Owned>(a: Round<T>, b: Round<T>) {
-  require a.is_like(b)
-  claim every answers: Answers<T> {
-    if a.is_decided_by(answers) { b.is_decided_by(answers) }
-  }
-
-  wins_stand(a, b, Int.max_value())
-}
-
-proof fn like_rounds_are_possible<T: Owned>(a: Round<T>, b: Round<T>) {
-  require a.is_like(b) and a.is_possible()
-  claim b.is_possible()
-}
-
-proof fn timeline_has_the_ticks<T: Owned>(sweep: Sweep<T>, timeline: Timeline<T>) {
-  require sweep.maps_agree() and sweep.is_listed_by(timeline.placed)
-  claim every id: Id<T> { ticks_of(timeline.placed).get(id) == sweep.ticks.get(id) }
-}
-
 proof fn best_beats_the_rest<T: Owned>(
   contest: Contest<T>,
   lineup: [Id<T>],

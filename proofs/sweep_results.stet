@@ -139,3 +139,61 @@ proof fn reason_is_true<T: Owned>(sweep: Sweep<T>, timeline: Timeline<T>, bumped
 
   passed_ticks_are_listed(sweep, timeline, bumped.id)
 }
+
+// True if the rounds differ at most in the order of their maps.
+spec fn Round.is_like(self, other: Round<T>) -> Bool {
+  identical(@queue, other.queue)
+    and (every id: Id<T> { identical(@setbacks.get(id), other.setbacks.get(id)) })
+    and every id: Id<T> { @ticks.get(id) == other.ticks.get(id) }
+}
+
+// A timeline's round has its maps in another order than the sweep's, so the prover doesn't take
+// them for the same. This is true if all that `resolve` claims of `other` carries over.
+spec fn Round.stands_for(self, other: Round<T>) -> Bool {
+  @is_like(other)
+    and @is_possible()
+    and (every answers: Answers<T> {
+      if other.is_decided_by(answers) { @is_decided_by(answers) }
+    })
+    and every tick: Tick {
+      every challenger: T {
+        every holder: T {
+          if other.contest(tick).are_rivals(challenger, holder) {
+            @contest(tick).are_rivals(challenger, holder)
+          }
+        }
+      }
+    }
+}
+
+proof fn like_round_stands_for<T: Owned>(round: Round<T>, other: Round<T>) {
+  require round.is_like(other) and other.is_possible()
+  claim round.stands_for(other)
+
+  prove round.is_possible()
+
+  wins_stand(other, round, Int.max_value())
+  rivals_stay_rivals(other, round, Int.max_value())
+}
+
+proof fn timeline_stands_for_the_round<T: Owned>(
+  sweep: Sweep<T>,
+  timeline: Timeline<T>,
+  earlier: [Round<T>],
+) {
+  require sweep.is_finished() and sweep.comes_after(earlier)
+  require sweep.is_listed_by(timeline.placed) and sweep.has_setbacks_of(timeline.set_back)
+  claim timeline.round(sweep.queue).stands_for(sweep.round())
+  claim sweep.queue.goes_through(earlier, setbacks_of(timeline.set_back))
+
+  prove sweep.maps_agree()
+  prove every id: Id<T> { ticks_of(timeline.placed).get(id) == sweep.ticks.get(id) }
+
+  like_round_stands_for(timeline.round(sweep.queue), sweep.round())
+  same_setbacks_same_rounds(
+    sweep.queue,
+    earlier,
+    SpecMap.of(sweep.setbacks),
+    setbacks_of(timeline.set_back),
+  )
+}
