@@ -1,7 +1,13 @@
 // This file is only here for its proofs. A generic function is proved for the types and functions
-// that it's given, so this gives `resolve` lookups about which as little as possible is known.
+// that it's given, so this gives `resolve` lookups about which as little as possible is known. Each
+// pub function states one law:
+//
+//   resolve_by_any_answers    `resolve` never panics, and fails only if the lookup does
+//   resolve_respecting_ranks  the highest ranked command gets each tick
+//   resolve_both              twin queues, which hold the same commands, resolve alike
+//   resolve_around_advance    an advance changes no answer
 
-part proofs/ranks, proofs/repeats, proofs/repeated_rounds
+part proofs/ranks, proofs/twin_contests, proofs/twin_rounds, proofs/twin_timelines
 
 import ./cmdqueue {
   Answers, Contest, Id, Question, Queue, Reason, Round, Rounds, SetBack, Tag, Tick, Timeline,
@@ -42,10 +48,14 @@ pub port Ranks {
 
 // The harm that the package is there to prevent: a command never loses a tick to a lower-ranked
 // one, nor to an equal that comes after it.
-pub fn resolve_by_rank(queue: Queue<Int>) -> Timeline<Int> {
+//
+// This and the two functions below are one call of `resolve`, and each adds one fact to the next.
+// They're apart because the prover is far slower with those claims on a single function. This one
+// lists the answers that ranks give, and shows that a winner by those is the highest ranked.
+pub fn resolve_respecting_ranks(queue: Queue<Int>) -> Timeline<Int> {
   claim respects_ranks(queue, result)
 
-  timeline = resolve_asking_ranks(queue)
+  timeline = resolve_matching_answers_to_ranks(queue)
   proof {
     answers = answers_up_to(int_max, int_max, int_max)
     prove every cmdqueue.ask<Int>(challenger, holder, tick, _) returned answer {
@@ -63,9 +73,9 @@ pub fn resolve_by_rank(queue: Queue<Int>) -> Timeline<Int> {
   timeline
 }
 
-// These proofs follow the closure through the loops of `resolve`, and are much quicker on their
-// own.
-fn resolve_asking_ranks(queue: Queue<Int>) -> Timeline<Int> {
+// Adds that each answer came from comparing ranks. Proving that follows the closure through the
+// loops of `resolve`.
+fn resolve_matching_answers_to_ranks(queue: Queue<Int>) -> Timeline<Int> {
   claim every challenger: Int {
     every holder: Int {
       every tick: Tick {
@@ -85,11 +95,12 @@ fn resolve_asking_ranks(queue: Queue<Int>) -> Timeline<Int> {
     if were_given(answers) { gives_ticks_to_winners(queue, result, answers) }
   }
 
-  resolve_with_ranks(queue)
+  resolve_giving_ticks_to_winners(queue)
 }
 
-// This one only needs the claims of `resolve`, and is much quicker apart from its loops.
-fn resolve_with_ranks(queue: Queue<Int>) -> Timeline<Int> {
+// Says that each tick goes to the winner of its contest. That needs only the claims of `resolve`,
+// and not its loops.
+fn resolve_giving_ticks_to_winners(queue: Queue<Int>) -> Timeline<Int> {
   claim every answers: Answers<Int> {
     if were_given(answers) { gives_ticks_to_winners(queue, result, answers) }
   }

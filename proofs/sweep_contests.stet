@@ -66,6 +66,7 @@ proof fn rivals_stay_rivals<T: Owned>(before: Round<T>, after: Round<T>, last: T
   }
 }
 
+// True if two rounds of one queue have the same delays, and the same placements before `last`.
 spec fn agree_before<T: Owned>(a: Round<T>, b: Round<T>, last: Tick) -> Bool {
   identical(a.queue, b.queue)
     and (every id: Id<T> { delay_of(a.setbacks, id) == delay_of(b.setbacks, id) })

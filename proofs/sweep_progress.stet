@@ -66,7 +66,8 @@ spec fn Round.is_unchanged_between(self, end: Int, next: Int, before: Round<T>) 
     }
 }
 
-spec fn Round.repeats_between(self, end: Int, next: Int, before: Round<T>) -> Bool {
+// True if each tick from `end` up to `next` has the same bids and the same holder as in `before`.
+spec fn Round.has_same_contests_between(self, end: Int, next: Int, before: Round<T>) -> Bool {
   every tick: Tick {
     every id: Id<T> {
       if end <= tick < next {
@@ -85,11 +86,11 @@ proof fn unchanged_ticks_have_the_same_bids<T: Owned>(
   next: Int,
 ) {
   require round.is_unchanged_between(end, next, before)
-  claim round.repeats_between(end, next, before)
+  claim round.has_same_contests_between(end, next, before)
 }
 
 proof fn same_bids_same_wins<T: Owned>(round: Round<T>, before: Round<T>, end: Int, next: Int) {
-  require round.repeats_between(end, next, before)
+  require round.has_same_contests_between(end, next, before)
   claim every answers: Answers<T> {
     every id, tick in round.ticks {
       if end <= tick < next and before.contest(tick).is_won_by(id, answers) {

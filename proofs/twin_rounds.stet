@@ -1,4 +1,5 @@
-// Why two queues that hold the same commands go through the same rounds. None of this is compiled.
+// Why twin queues set back the same heads, and so go through the same rounds. None of this is
+// compiled.
 
 part of proved
 
