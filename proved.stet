@@ -66,6 +66,7 @@ pub fn resolve_respecting_ranks(queue: Queue<Int>) -> Timeline<Int> {
       answer == (Ranks.of(challenger, tick) > Ranks.of(holder, tick))
     }
 
+    // So the claims of `resolve` apply to these answers.
     prove were_given(answers)
     ranks_are_kept(queue, timeline, answers)
   }

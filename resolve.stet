@@ -128,6 +128,7 @@ pub fn Queue.resolve<T: Owned + Copy, E>(
   spec var earlier = Rounds<T> { list: [] }
   spec var before = Round<T>.of_nothing()
   loop {
+    // The sweep holds the last round's timeline, and the setbacks that all the rounds called for.
     invariant identical(sweep.queue, self) and sweep.is_ready_after(before)
     invariant sweep.comes_after(earlier.list)
     invariant follow_the_lookup(earlier.list) and account_for_the_questions(earlier.list)

@@ -340,7 +340,6 @@ fn Queue.sort_and_dedup(self, edit ids: List<Id<T>>) {
   claim @is_oldest_first(ids) and every id: Id<T> { ids.has(id) == (old ids).has(id) }
 
   @sort_oldest_first(edit ids)
-  prove @has_all(ids)
   ids.dedup()
   prove @has_all(ids)
   prove every i in 1..ids.size { @is_older(ids[i - 1], ids[i]) }
@@ -364,12 +363,6 @@ fn Sweep.contenders_for(self, tick: Tick, ids: [Id<T>]) -> List<Contender<T>> {
   for done, id in ids {
     invariant every contender in contenders {
       contender.is_sound(@round()) and contender.wanted == tick and ids[..done].has(contender.id)
-    }
-
-    invariant every each in ids[..done] {
-      if @round().wanted(each) == tick {
-        any contender in contenders { contender.id == each }
-      }
     }
 
     if @contender(id) is some(contender) and contender.wanted == tick { contenders.push(contender) }

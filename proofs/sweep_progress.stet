@@ -156,11 +156,6 @@ proof fn losers_join_the_waiting<T: Owned>(
   }
 
   prove round.is_in_tie_order(waiting + losers)
-  prove every id: Id<T> {
-    if round.is_waiting(id, tick + 1) {
-      winner != id and (round.wanted(id) == tick or was.is_waiting(id, tick))
-    }
-  }
 }
 
 proof fn visit_reaches_further<T: Owned>(

@@ -186,7 +186,6 @@ proof fn timeline_stands_for_the_round<T: Owned>(
   claim timeline.round(sweep.queue).stands_for(sweep.round())
   claim sweep.queue.goes_through(earlier, setbacks_of(timeline.set_back))
 
-  prove sweep.maps_agree()
   prove every id: Id<T> { ticks_of(timeline.placed).get(id) == sweep.ticks.get(id) }
 
   like_round_stands_for(timeline.round(sweep.queue), sweep.round())
