@@ -1,10 +1,38 @@
 # cmdqueue
 
-A Stet package that plans a spacecraft's command load. You queue commands at absolute clock ticks,
-or at an offset after another command, and it resolves them into a timeline with one command to a
-tick. Your own priority rules settle each clash, and whatever doesn't fit is reported with a reason.
+This Stet package plans a spacecraft's command load, which is the list of timed commands that a
+flight team uplinks. You queue each command with the time at which it should run, and then *resolve*
+the queue. That gives a timeline with at most one command to each tick of the onboard clock, and a
+report of each command that didn't fit, with the reason.
 
-Add it to your program with `stet add PATH/TO/THIS/FOLDER flight/cmdqueue`.
+## The words that it uses
+
+- A command's *payload* is a value of your own type, which the queue only hands back.
+- Its *tag* says when it should run. That's either an absolute tick, or an offset after another
+  command, its *anchor*. It's then one of that anchor's *followers*, and moves whenever it does.
+- Two commands *clash* if they want the same tick. The queue asks a function of yours, the *lookup*,
+  which of them ranks higher.
+- A command's *slack* is how many ticks late it may run. The loser of a clash shifts to a free tick
+  inside its slack. If there's none it's *bumped*, which means that it's left out and reported.
+- You can mark a follower as *essential*, if its anchor mustn't run without it. An unmarked command
+  and the essential ones that hang off it are an *activity*, and the unmarked one is its *head*.
+- If an essential command doesn't fit, its head is *set back*. It's delayed so that the whole
+  activity can try again, or else it's withdrawn and none of the activity runs.
+- The *horizon* is the first tick at which anything may run, since the load has to be uplinked
+  first. A command that's tagged earlier is refused.
+
+## A first program
+
+Start in the folder that holds this package, which is called cmdqueue here. These commands make a
+new program, and add the package to it.
+
+```sh
+stet new planner tool empty
+cd planner
+stet add ../cmdqueue flight/cmdqueue
+```
+
+Replace the program's src/main.stet with this.
 
 ```stet
 import flight/cmdqueue { Queue }
@@ -13,6 +41,8 @@ data Telecommand { name: Text, rank: Int }
 
 fn main() {
   var queue = Queue<Telecommand>.new(horizon: 1_000)
+
+  // The camera may come on up to 5 ticks late, but only if it can go off 90 ticks after that.
   on = queue.insert(Telecommand { name: "camera on", rank: 1 }, :at(1_500), slack: 5)
   _ = queue.insert(Telecommand { name: "camera off", rank: 1 }, :after(on, 90), is_essential: true)
   _ = queue.insert(Telecommand { name: "trim burn", rank: 9 }, :at(1_500))
@@ -20,12 +50,22 @@ fn main() {
   _ = queue.insert(Telecommand { name: "ping", rank: 0 }, :at(1_500))
   queue.advance_horizon(1_200)  // The uplink pass has slipped.
 
+  // This lookup gives each clash to the higher rank.
   timeline = queue.resolve((challenger, holder, _tick) => challenger.rank > holder.rank)
   for placed in timeline.placed { Console.print("{placed.tick} {placed.payload.name}") }
   for bumped in timeline.bumped { Console.print("bumped: {bumped.payload.name}") }
   for head in timeline.set_back { Console.print("set back: {head.payload.name}, by {head.delay}") }
 }
 ```
+
+Then build it and run it.
+
+```sh
+stet build src/main.stet -o planner
+./planner
+```
+
+It prints the timeline and the report.
 
 ```
 1500 trim burn
@@ -36,8 +76,13 @@ bumped: ping
 set back: camera on, by 2
 ```
 
+Three commands want tick 1500, and the trim burn outranks the others. The ping has no slack, so it's
+bumped. "camera on" shifts to 1501, but "camera off" would then lose 1591 to the burn cutoff. So
+"camera on" is set back to 1502, two ticks after its tag, where both of them fit.
+
 demo/main.stet goes further, with ranks that depend on the mission's phase, a replan and refused
-edits. Build it with `stet build demo/main.stet -o tmp/demo`, and run `tmp/demo`.
+edits. In this package's folder, build it with `stet build demo/main.stet -o tmp/demo`, and run
+`tmp/demo`.
 
 ## Calls
 
@@ -67,14 +112,20 @@ Use an id only with the queue that gave it out, or with a copy made since. Anywh
 an unrelated command, and nothing warns you. So if you undo by going back to an earlier copy, forget
 the ids that you were given after that copy was made.
 
+### Saving a queue
+
 **A queue can't be saved, and one that you rebuild is another queue,** even if it has the same
 commands. An id can be saved, but after a restart it may name another command, so that deleting
 "heater" deletes "burn". In place of ids, put a key of your own in each payload. Save the horizon
-and the commands, in the order of `ids()`, and name each anchor by its key. To rebuild, insert them
-in that order, which settles ties, and map each key to its new id. If a command's anchor comes later
-in the order, insert it unmarked with an absolute tag, and move and mark it afterwards. If its anchor
-was deleted, it has no key to name. Insert a stand-in at the horizon, hang the command off that, and
-delete the stand-in at the end.
+and the commands, in the order of `ids()`, and name each anchor by its key. Then rebuild it like
+this:
+
+1. Insert the commands in that order, which settles ties, and map each key to its new id.
+2. If a command's anchor comes later in the order, insert it unmarked with an absolute tag, and move
+   and mark it afterwards.
+3. If its anchor was deleted, there's no key to name, and an insert needs an anchor that's queued.
+   So insert a stand-in at the horizon, hang the command off that, and delete the stand-in at the
+   end.
 
 ## How a clash is settled
 
@@ -93,8 +144,8 @@ often it's asked, or in what order.
 
 ## How an activity runs whole
 
-An *activity* is an unmarked command, its *head*, with its essential followers, theirs, and so on.
-It runs whole or not at all. An unmarked follower is optional, and may head its own activity.
+An activity is a head with its essential followers, their essential followers, and so on. It runs
+whole or not at all. An unmarked follower is optional, and may head its own activity.
 
 `resolve` goes in rounds. Each settles the clashes as above, with the setbacks so far.
 
@@ -124,9 +175,33 @@ why, in that round. A delayed head may still be bumped, for its delayed tick.
 If you delete an essential command, its activity runs without it, and without whatever hung off it.
 So deleting the middle of "on, shoot, off" leaves "on" running and "off" bumped until you move it.
 
-## What's proved
+## What's proved, and what's only tested
 
-Of every timeline, whatever the lookup answers, even if it contradicts itself:
+In short, these things are proved for queues of any size:
+- No two commands share a tick, none runs before the horizon, and each runs within its slack.
+- No command is lost. Each is either placed or reported as bumped, with a true reason.
+- A command only runs if its essential followers do, and heads are only set back by the rules above.
+- If your lookup always gives the same answer to the same question, its answers decide each clash,
+  and the same commands, inserted in the same order, give the same timeline.
+- An edit does just what was asked, or is refused for a true reason and changes nothing.
+
+These things are only tested:
+- An id is never given out twice. Stet's IdMap promises that, but has no claim that a proof could
+  use. If it did happen, a new command could inherit a deleted one's followers and close a loop, and
+  a move that ran into that loop would panic.
+- `resolve` and an advance are quick. The tests hold them to looser limits than the times below.
+- Refusals are worded as they should be, the demo and the first program print what they should, and
+  the steps for a rebuild give the same answer.
+
+The tests also compare generated edits and lookups with a slow model, which shares nothing with the
+claims, and with a queue that reaches the same commands by other edits. To check all of this, run
+`stet prove --thorough` and then `stet test --thorough --scripts`, which take several minutes.
+
+The rest of this section says exactly what's proved, and where the proofs stop.
+
+### Every timeline
+
+These hold whatever the lookup answers, even if it contradicts itself.
 - It's in tick order, no two commands share a tick, and none is before the horizon.
 - An absolute command sits at its tag plus at most its slack. A relative one sits at its anchor's
   resolved tick plus its offset plus at most its slack, so its anchor is in the timeline too. That's
@@ -146,7 +221,9 @@ Of every timeline, whatever the lookup answers, even if it contradicts itself:
 - `resolve` ends and doesn't panic, as long as the same is true of the lookup. It fails exactly when
   the lookup does, and then asks nothing more.
 
-If the lookup gives the same answer whenever it's asked the same question:
+### A lookup that's consistent
+
+These hold if the lookup gives the same answer whenever it's asked the same question.
 - Its answers decide each tick, in every round, even a tick that the round didn't ask about again.
   Those who compete for it line up in the order of rule 3, each in turn challenges the best so far,
   and the one that's left gets the tick.
@@ -157,7 +234,8 @@ If the lookup gives the same answer whenever it's asked the same question:
   moved or deleted.
 - A queue gives the same timeline and the same report after an advance as before it, ids and all.
 
-Of edits:
+### Edits
+
 - An edit is only refused for one of the reasons under "Calls", and the reason that it gives is
   true. Editing a command that isn't in the queue always gives `:unknown_command`.
 - An absolute tag before the horizon is always refused. So is a move that would hang a command off
@@ -173,7 +251,7 @@ Of edits:
 - `ids()` lists each command once, in the order of inserts. A new command comes last, and no edit
   reorders the others.
 - No series of edits leaves an anchor loop, and `move` doesn't panic, provided that `insert` never
-  returns an id that it has returned before. That proviso is only tested (below).
+  returns an id that it has returned before. That proviso is only tested.
 
 ### Where the proofs stop
 
@@ -189,17 +267,6 @@ Of edits:
 `stet prove` lists some invariants and steps as "Not proved, since this program doesn't build their
 code". They're in generic functions, which are only built for a given payload type. proved.stet
 gives them one, and `stet prove proved.stet` proves them all and doesn't print that line.
-
-## What's only tested
-
-- That an id is never given out twice. Stet's IdMap promises that, but has no claim that a proof
-  could use. If it did happen, a new command could inherit a deleted one's followers and close a
-  loop, and a move that ran into that loop would panic.
-- How long `resolve` and an advance take.
-- The wording of a refusal, the demo, and the example above.
-
-Generated edits and lookups are also compared with a slow model, which shares nothing with the
-claims, and with a queue that reaches the same commands by other edits.
 
 ## Speed
 
@@ -223,6 +290,9 @@ about 400 are set back:
 | Each and a rival break each other, and each then needs 50 delays | 3 s |
 | Each activity hangs off the one before, and 400 need 30 delays each | 3 s |
 | The same, and no head ever shifts (a contrived load, timed by hand) | 40 s |
+
+**Time grows faster than the number of setbacks.** A month of 36,000 commands, with six passes a day
+and 13 activities tagged for the start of each, set back 2,223 heads, and took 15 s.
 
 **A long chain of activities can be slow,** as in that last row, since each delay moves all the
 activities after it. Absolute tags avoid that: with one on each head, the month takes 0.1 s.

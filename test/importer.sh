@@ -1,20 +1,23 @@
 #!/bin/sh
 set -e
 
-# Adds the package to a new program, as a user would, and runs README.md's example there. An
-# importer proves the guards again for its own payload type, which the other tests can't show.
+# Follows README.md's first program, commands and all, as a user would. An importer proves the
+# guards again for its own payload type, which the other tests can't show.
 package=$PWD
-program=$(mktemp -d)
-trap 'rm -rf "$program"' EXIT
+folder=$(mktemp -d)
+trap 'rm -rf "$folder"' EXIT
 
-cd "$program"
-mkdir src
-cp "$package/package.stet" .
-awk '/^```/ { fence += 1; next } fence == 1' "$package/README.md" > src/main.stet
-awk '/^```/ { fence += 1; next } fence == 3' "$package/README.md" > expected.txt
-stet add "$package" flight/cmdqueue
-stet build src/main.stet -o example
-./example | diff expected.txt -
+# Prints one of README.md's blocks of code, counting from 1.
+block() {
+  awk -v wanted="$1" '/^```/ { fence += 1; next } fence == 2 * wanted - 1' "$package/README.md"
+}
+
+cd "$folder"
+ln -s "$package" cmdqueue
+eval "$(block 1)"
+block 2 > src/main.stet
+eval "$(block 3)" > "$folder/printed.txt"
+block 4 | diff - "$folder/printed.txt"
 
 # A build keeps a guard that it can't prove, but a release refuses it.
 stet release
